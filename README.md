@@ -1,0 +1,3 @@
+# tealabel
+
+Reads tea blend sheets, and prints a blend's ingredient label.

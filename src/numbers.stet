@@ -3,6 +3,10 @@ import big { Nat }
 
 const decimal_places = 6
 
+// These tell the blender what's accepted, as parts of error messages.
+pub const weight_hint = "a number with at most {decimal_places} decimals, then mg, g or kg"
+pub const percent_hint = "from 0% to 100%, with at most {decimal_places} decimals, such as 4.5%"
+
 // A Percent counts millionths of a percent, so this is 100%.
 pub const hundred_percent = 100_000_000
 

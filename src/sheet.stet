@@ -1,0 +1,150 @@
+// Reads one sheet into its definitions. Names aren't looked up here, since they may be defined
+// further down or on another sheet.
+import big { Nat }
+import unicode
+import ./numbers { Percent }
+
+pub data Place { file: Text, line: Int }
+
+pub Place is Shown {
+  fn text(self) -> Text { "{@file}:{@line}" }
+}
+
+// A mistake on a sheet.
+pub data Problem { place: Place, message: Text }
+
+pub Problem is Shown {
+  fn text(self) -> Text { "{@place}: {@message}" }
+}
+
+pub data Ingredient { loss: Percent = 0, allergens: List<Text> = [] }
+
+// One line of a blend. Its weight is in nanograms, before drying.
+pub data Portion { name: Text, weight: Nat, place: Place }
+
+pub type Body = ingredient(Ingredient) | blend(List<Portion>)
+pub data Definition { name: Text, place: Place, body: Body }
+
+// What a line says, whichever definition it's under.
+type Line = blank | heading(Definition) | loss(Percent) | allergens(List<Text>) | portion(Portion)
+
+pub fn parse(file: Str, contents: [u8]) -> List<Definition> {
+  var definitions = List<Definition>(), has_loss = false, line_number = 0
+  for bytes in (contents.strip_prefix("\u{feff}") else contents).split('\n') {
+    line_number += 1
+    place = Place { file, line: line_number }
+    match parse_line(place, bytes) {
+      :blank => {}
+      :heading(definition) => {
+        definitions.push(definition)
+        has_loss = false
+      }
+      :loss(loss) => {
+        edit ingredient = last_ingredient(edit definitions) else fail misplaced(place, "loss")
+        if has_loss {
+          fail Problem { place, message: "this ingredient already has a loss" }
+        }
+
+        ingredient.loss = loss
+        has_loss = true
+      }
+      :allergens(allergens) => {
+        edit ingredient = last_ingredient(edit definitions) else fail misplaced(place, "allergens")
+        ingredient.allergens.extend(allergens)
+      }
+      :portion(portion) => {
+        edit portions = last_blend(edit definitions)
+          else fail Problem { place, message: "a weight belongs under a `blend` line" }
+        portions.push(portion)
+      }
+    }
+  }
+
+  definitions
+}
+
+fn last_ingredient(definitions: [Definition]) -> edit Ingredient? {
+  :ingredient(ingredient) = edit (try definitions.last()).body else return none
+  ingredient
+}
+
+fn last_blend(definitions: [Definition]) -> edit List<Portion>? {
+  :blend(portions) = edit (try definitions.last()).body else return none
+  portions
+}
+
+fn misplaced(place: Place, keyword: Str) -> Problem {
+  Problem { place, message: "`{keyword}` belongs under an `ingredient` line" }
+}
+
+fn parse_line(place: Place, bytes: [u8]) -> Line {
+  text = (bytes.strip_suffix("\r") else bytes).utf8()
+    else fail Problem { place, message: "this line isn't UTF-8 text" }
+
+  // Comments are tested too. An editor may show a lone CR as a line break, and what looks like an
+  // `allergens` line would then be the end of a comment.
+  for character in text.chars {
+    if character != '\t' and character.is_unsafe_to_print() {
+      code = Int(character).hex(4).upper_ascii()
+      fail Problem { place, message: "this line has a control character (U+{code})" }
+    }
+  }
+
+  words = unicode.words(text)
+  first = words.first() else return :blank
+
+  // Only a whole line can be a comment, or "allergens yellow #5, milk" would lose its milk.
+  if first.starts_with("#") { return :blank }
+
+  rest = words[1..].join(" ")
+  match first {
+    "ingredient" => parse_heading(place, rest, :ingredient(Ingredient {}))
+    "blend" => parse_heading(place, rest, :blend([]))
+    "loss" => :loss(parse_loss(place, rest))
+    "allergens" => :allergens(parse_allergens(place, rest))
+    else => :portion(parse_portion(place, words))
+  }
+}
+
+fn parse_heading(place: Place, name: Str, take body: Body) -> Line {
+  if name.is_empty() { fail Problem { place, message: "the name is missing" } }
+  :heading(Definition { name, place, body })
+}
+
+fn parse_loss(place: Place, text: Str) -> Percent {
+  numbers.parse_percent(text)
+    else fail Problem { place, message: "expected a loss {numbers.percent_hint}" }
+}
+
+// Allergens are kept in capitals, as the label prints them, so that "Milk" and "milk" are one.
+fn parse_allergens(place: Place, text: Str) -> List<Text> {
+  var allergens = List<Text>()
+  for word in text.split(',') {
+    allergen = unicode.nfc(unicode.upper(word.trim()))
+    if allergen.is_empty() {
+      fail Problem { place, message: "an allergen's name is missing" }
+    }
+
+    if allergen == "NONE" {
+      fail Problem { place, message: "if there are no allergens, leave this line out" }
+    }
+
+    allergens.push(allergen)
+  }
+
+  allergens
+}
+
+const line_hint = "expected `ingredient`, `loss`, `allergens`, `blend` or a line like `20 g Ginger`"
+const portion_hint = "expected {numbers.weight_hint}, then a name"
+
+fn parse_portion(place: Place, words: [Str]) -> Portion {
+  if not words[0][0].is_digit() { fail Problem { place, message: line_hint } }
+  [number, unit, _, ..] = words else fail Problem { place, message: portion_hint }
+  weight = numbers.parse_weight(number, unit) else fail Problem { place, message: portion_hint }
+  if weight.is_zero() {
+    fail Problem { place, message: "a weight has to be more than 0" }
+  }
+
+  Portion { name: words[2..].join(" "), weight, place }
+}

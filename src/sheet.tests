@@ -1,0 +1,89 @@
+fn at(line: Int) -> Place { Place { file: "a.tea", line } }
+
+// Returns the sheet's error as it's printed, or none if it has none.
+fn error_in(contents: [u8]) -> Text? {
+  _ = parse("a.tea", contents) catch problem { return "{problem}" }
+  none
+}
+
+fn allergens_of(lines: Str) -> List<Text> {
+  definitions = parse("a.tea", "ingredient A\n{lines}")
+  :ingredient(ingredient) = definitions[0].body else panic("the sheet starts with an ingredient")
+  ingredient.allergens
+}
+
+test "a sheet has ingredients and blends" {
+  text = """
+    # From the spring list
+    ingredient Almond flakes
+      loss 2.5%
+      allergens tree nuts, Sesame
+
+    blend No. 5
+      1.5 g Almond flakes
+    ingredient Black tea
+    """
+  almond = Ingredient { loss: 2_500_000, allergens: ["TREE NUTS", "SESAME"] }
+  portion = Portion { name: "Almond flakes", weight: Nat.from_u64(1_500_000_000), place: at(7) }
+  expect parse("a.tea", text) == [
+    Definition { name: "Almond flakes", place: at(2), body: :ingredient(almond) },
+    Definition { name: "No. 5", place: at(6), body: :blend([portion]) },
+    Definition { name: "Black tea", place: at(8), body: :ingredient(Ingredient {}) },
+  ]
+}
+
+test "line endings, a byte-order mark and extra spaces make no difference" {
+  expect parse("a.tea", "\u{feff}ingredient  Black\u{a0}tea \r\n\tloss\t4 %\r\n")
+    == parse("a.tea", "ingredient Black tea\nloss 4%")
+}
+
+test "no allergen is lost to a second line or a #" {
+  expect allergens_of("allergens milk\nloss 1%\nallergens soy") == ["MILK", "SOY"]
+  expect allergens_of("allergens yellow #5, milk") == ["YELLOW #5", "MILK"]
+}
+
+test "an allergen has one spelling" {
+  expect allergens_of("allergens Se\u{301}same, sésame") == ["SÉSAME", "SÉSAME"]
+}
+
+test "a line break that isn't LF can't hide an allergen in a comment" {
+  expect error_in("ingredient A\n# note\rallergens milk")
+    == "a.tea:2: this line has a control character (U+000D)"
+  expect error_in("ingredient A\n# note\u{2028}allergens milk")
+    == "a.tea:2: this line has a control character (U+2028)"
+}
+
+test "a malformed line is reported with its number" {
+  expect error_in("\n{each("ingredient", "blend ")}") == "a.tea:2: the name is missing"
+  expect error_in(concat(["\n\nblend Th", [0xe9]])) == "a.tea:3: this line isn't UTF-8 text"
+  expect error_in("ingredient A\nalergens milk") == "a.tea:2: {line_hint}"
+}
+
+test "a malformed loss is refused" {
+  expect error_in("ingredient A\nloss {each("", "0.1", "101%", "-1%", "5% or so")}")
+    == "a.tea:2: expected a loss from 0% to 100%, with at most 6 decimals, such as 4.5%"
+  expect error_in("ingredient A\nloss 0%\nloss 2%") == "a.tea:3: this ingredient already has a loss"
+}
+
+test "a malformed list of allergens is refused" {
+  expect error_in("ingredient A\nallergens {each("", "milk,", "milk, , soy")}")
+    == "a.tea:2: an allergen's name is missing"
+  expect error_in("ingredient A\nallergens None")
+    == "a.tea:2: if there are no allergens, leave this line out"
+}
+
+test "a malformed weight is refused" {
+  expect error_in("blend A\n{each("5", "5 g", "5g Black tea", "5 Black tea", "1,5 g B")}")
+    == "a.tea:2: expected a number with at most 6 decimals, then mg, g or kg, then a name"
+  expect error_in("blend A\n0.0 g B") == "a.tea:2: a weight has to be more than 0"
+  expect error_in("blend A\n-5 g B") == "a.tea:2: {line_hint}"
+}
+
+test "a line under the wrong heading, or under none, is refused" {
+  before = each("\n\n", "ingredient A\nblend B\n")
+  expect error_in("{before}loss 5%") == "a.tea:3: `loss` belongs under an `ingredient` line"
+  expect error_in("{before}allergens milk")
+    == "a.tea:3: `allergens` belongs under an `ingredient` line"
+  expect error_in("{each("\n\n", "blend B\ningredient A\n")}5 g C")
+    == "a.tea:3: a weight belongs under a `blend` line"
+}

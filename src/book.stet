@@ -12,12 +12,15 @@ pub type Parts = List<Part> where it.size > 0
 pub type Contents = ingredient(Ingredient) | blend(Parts)
 pub data Item { name: Text, place: Place, contents: Contents }
 
+// An ingredient has no parts.
+pub fn Item.parts(self) -> [Part] {
+  if @contents is :blend(parts) { parts } else { [] }
+}
+
 // A blend comes after everything that's in it, so a book can't hold a circular recipe.
 pub type Book { pub readonly items: List<Item> }
   where every at, item in items {
-    if item.contents is :blend(parts) {
-      every part in parts { part.item < at }
-    }
+    every part in item.parts() { part.item < at }
   }
 
 pub fn Book.find(self, name: Str) -> Size? {

@@ -63,3 +63,9 @@ fn total_amount(parts: [Part]) -> Nat {
   for part in parts { total = total.add(part.amount) }
   total
 }
+
+pub fn add_up(weights: [Nat]) -> Nat {
+  var total = Nat.zero()
+  for weight in weights { total = total.add(weight) }
+  total
+}

@@ -1,0 +1,67 @@
+import ./helpers { book_with_top }
+
+const pantry = """
+  ingredient Tea
+  ingredient apple
+    loss 80%
+  ingredient Nut
+    allergens tree nuts
+  ingredient Rum
+    loss 100%
+    allergens sulphites
+  """
+
+fn label_of(lines: Str, cutoff: Str = "0%") -> Label {
+  (book, top) = book_with_top("blend Top\n{lines}\n{pantry}")
+  make(book, top, numbers.parse_percent(cutoff) else panic("not a percentage"))
+}
+
+fn Label.summary(self) -> Text {
+  @entries.map(entry => "{entry.name} {entry.share}").join(", ")
+}
+
+test "the order and the shares come from dried weights" {
+  expect label_of("100 g apple\n60 g Tea").summary() == "Tea 750, apple 250"
+}
+
+test "equal weights go by name, whatever its case" {
+  expect label_of("1 g Tea\n1 g Nut\n5 g apple").summary() == "apple 333, Nut 333, Tea 333"
+}
+
+test "a difference that rounding hides still decides the order" {
+  expect label_of("1000 kg Nut\n1000 kg Tea\n0.000001 mg Tea").summary() == "Tea 500, Nut 500"
+}
+
+test "a half is rounded up" {
+  expect label_of("1999 g Tea\n1 g Nut").summary() == "Tea 1000, Nut 1"
+  expect label_of("2000 g Tea\n1 g Nut").summary() == "Tea 1000, Nut 0"
+}
+
+test "an ingredient exactly at the cutoff is listed" {
+  label = label_of("98 g Tea\n2 g Nut", "2%")
+  expect label.summary() == "Tea 980, Nut 20" and not label.is_shortened
+}
+
+test "one just below the cutoff is left off, but counts in the total and keeps its allergen" {
+  label = label_of("98 g Tea\n1.999999 g Nut", "2%")
+  expect label.summary() == "Tea 980" and label.is_shortened
+  expect label.allergens == ["TREE NUTS"]
+}
+
+test "amounts are merged before the cutoff and the sort" {
+  expect label_of("3 g Nut\n4 g Tea\n3 g Mix\nblend Mix\n1 g Nut", "35%").summary()
+    == "Nut 600, Tea 400"
+}
+
+test "what dries away isn't listed, but its allergen is" {
+  label = label_of("1 g Tea\n9 g Rum")
+  expect label.summary() == "Tea 1000" and not label.is_shortened
+  expect label.allergens == ["SULPHITES"]
+}
+
+test "a blend that dries away completely has no label" {
+  expect label_of("9 g Rum") fails Problem {
+    place: sheet.Place { file: "a.tea", line: 1 },
+    message: "nothing is left of \"Top\" after drying",
+  }
+}

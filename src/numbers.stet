@@ -42,3 +42,9 @@ pub fn parse_percent(text: Str) -> Percent? {
   millionths = try parse_millionths(number.trim_end())
   Percent.of(try millionths.to_u64())
 }
+
+type Millionths = Decimal(6)
+
+pub fn percent_text(percent: Percent) -> Text {
+  "{Millionths.units(percent).text().without_trailing_zeros()}%"
+}

@@ -25,3 +25,8 @@ test "a percentage runs from 0% to 100%, and needs its sign" {
   expect parse_percent("100%") == hundred_percent
   expect parse_percent(each("100.000001%", "99999999999999999999%", "0.5", "5%%")) is none
 }
+
+test "a percentage is printed without trailing zeros" {
+  text = each("0%", "10%", "100%", "2.5%", "0.000001%")
+  expect parse_percent(text).map(percent => percent_text(percent)) == text
+}

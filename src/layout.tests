@@ -1,0 +1,30 @@
+import ./label { Entry }
+
+test "a label has a title, aligned shares and allergens" {
+  entries: List<Entry> = [
+    Entry { name: "Thé vert", share: 1000 },
+    Entry { name: "玄米", share: 5 },
+    Entry { name: "Saffron", share: 0 },
+  ]
+  allergens: List<Text> = ["MILK", "SOY"]
+  label = Label { title: "Gift", entries, cutoff: 10_000, is_shortened: true, allergens }
+  expect render(label) == """
+    Gift
+
+    Ingredients, by dried weight:
+      Thé vert  100.0%
+      玄米        0.5%
+      Saffron    <0.1%
+    Ingredients below 0.01% are not listed.
+
+    Allergens: MILK, SOY
+
+    """
+}
+
+test "a label says so if it has no allergens, and only mentions a cutoff that left something off" {
+  entries: List<Entry> = [Entry { name: "Tea", share: 1000 }]
+  label = Label { title: "Plain", entries, cutoff: 2_000_000, is_shortened: false, allergens: [] }
+  expect render(label)
+    == "Plain\n\nIngredients, by dried weight:\n  Tea  100.0%\n\nAllergens: none declared\n"
+}

@@ -1,0 +1,74 @@
+// These tests run the real main on a simulated machine.
+import server/scenarios { CommandResult, run_command, write_file }
+
+const pantry: [u8] = embed "../examples/pantry.tea"
+const blends: [u8] = embed "../examples/blends.tea"
+
+fn with_tool(scene: fn()) {
+  scenarios.run(main, autostart: false, () => {
+    write_file("pantry.tea", pantry)
+    write_file("blends.tea", blends)
+    scene()
+  })
+}
+
+// By hand, 1 kg dries to 533.5 g of tea, 82 of cinnamon, 50 of apple, 39.2 of almond, 30 of ginger
+// and 3 of caramel, which is 737.7 g.
+test "the example's label" with scenarios {
+  stdout = """
+    Holiday tea
+
+    Ingredients, by dried weight:
+      Black tea      72.3%
+      Cinnamon       11.1%
+      Apple pieces    6.8%
+      Almond flakes   5.3%
+      Ginger          4.1%
+    Ingredients below 2% are not listed.
+
+    Allergens: MILK, SOY, TREE NUTS
+
+    """
+  with_tool(() => {
+    expect run_command("'Holiday tea' pantry.tea blends.tea --cutoff 2%")
+      == CommandResult { stdout }
+    expect run_command("-c 2% 'holiday TEA' blends.tea pantry.tea") == CommandResult { stdout }
+  })
+}
+
+test "without a cutoff, everything is listed" with scenarios {
+  with_tool(() => {
+    label = run_command("'Holiday tea' pantry.tea blends.tea").stdout
+    expect label.ends_with("  Caramel flavouring   0.4%\n\nAllergens: MILK, SOY, TREE NUTS\n")
+  })
+}
+
+test "a mistake on any sheet gives its file and line, and no label" with scenarios {
+  (text, stderr) = each(
+    ("blend A\n1 g Mint", "new.tea:2: unknown name \"Mint\"\n"),
+    ("blend A\n1 g B\nblend B\n1 g A", "new.tea:4: circular recipe: A -> B -> A\n"),
+    ("allergens egg", "new.tea:1: `allergens` belongs under an `ingredient` line\n"),
+    ("\ningredient Ginger", "new.tea:2: \"Ginger\" is already defined at pantry.tea:9\n"),
+  )
+  with_tool(() => {
+    write_file("new.tea", text)
+    expect run_command("'Holiday tea' blends.tea pantry.tea new.tea")
+      == CommandResult { exit_code: 1, stderr }
+  })
+}
+
+test "a mistake on the command line gives no label" with scenarios {
+  with_tool(() => {
+    expect run_command("Mint pantry.tea")
+      == CommandResult { exit_code: 1, stderr: "tealabel: no sheet defines \"Mint\"\n" }
+    expect run_command("Ginger pantry.tea x")
+      == CommandResult { exit_code: 2, stderr: "tealabel: \"x\": no such file or folder\n" }
+    expect run_command("Ginger pantry.tea --cutoff 0.02") == CommandResult {
+      exit_code: 2,
+      stderr: "tealabel: expected a cutoff {numbers.percent_hint}\n",
+    }
+
+    no_sheets = run_command("Ginger")
+    expect no_sheets.exit_code == 2 and no_sheets.stdout == ""
+  })
+}

@@ -72,3 +72,21 @@ test "a mistake on the command line gives no label" with scenarios {
     expect no_sheets.exit_code == 2 and no_sheets.stdout == ""
   })
 }
+
+test "a damaged sheet gives a label or an error with its place, and never both" (
+  position: u16,
+  new_byte: u8?,
+) with scenarios {
+  var damaged = concat([pantry, blends])
+  at = Int(position) * 7 % damaged.size
+  if new_byte is some(byte) { damaged[at] = byte } else { _ = damaged.remove(at) }
+  with_tool(() => {
+    write_file("new.tea", concat(["blend Top\n1 g Holiday tea\n", damaged]))
+    run = run_command("Top new.tea")
+    if run.exit_code == 0 {
+      expect run.stdout.contains("\nAllergens: ") and run.stderr == ""
+    } else {
+      expect run.exit_code == 1 and run.stdout == "" and run.stderr.starts_with("new.tea:")
+    }
+  })
+}

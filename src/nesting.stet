@@ -92,7 +92,7 @@ spec fn has_parts_marked(book: Book, is_used: [Bool], start: Int) -> Bool {
   }
 }
 
-proof fn part_is_in(book: Book, blend: Int, line: Int, root: Int) {
+pub proof fn part_is_in(book: Book, blend: Int, line: Int, root: Int) {
   require 0 <= blend < book.items.size, 0 <= line < book.items[blend].parts().size
   require is_in(book, blend, root)
   claim is_in(book, book.items[blend].parts()[line].item, root)

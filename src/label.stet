@@ -5,12 +5,13 @@ import ./book { Book }
 import ./nesting
 import ./numbers { Percent, hundred_percent }
 import ./sheet { Problem }
-import ./weights
+import ./weights { dried_weight }
 
 // A share of the finished blend, in tenths of a percent.
 pub type Tenths = Int where 0 <= it <= 1000
 
-pub data Entry { name: Text, share: Tenths }
+// `item` is the ingredient's position in the book.
+pub data Entry { item: Size, name: Text, share: Tenths }
 
 pub data Label {
   title: Text,
@@ -20,8 +21,59 @@ pub data Label {
   allergens: List<Text>,
 }
 
+spec fn finished_weight(book: Book, root: Int) -> Int {
+  range_list(0, book.items.size).sum(item => dried_weight(book, root, item))
+}
+
+spec fn reaches_cutoff(weight: Int, total: Int, cutoff: Int) -> Bool {
+  weight > 0 and weight * hundred_percent >= total * cutoff
+}
+
+spec fn is_nearest_tenth(share: Int, weight: Int, total: Int) -> Bool {
+  (2 * share - 1) * total <= 2000 * weight < (2 * share + 1) * total
+}
+
 pub fn make(book: Book, root: Size, cutoff: Percent) -> Label {
   require root < book.items.size
+  spec finished = finished_weight(book, root)
+  claim fails == (finished == 0)
+
+  // The allergens are those of the blend's ingredients, whatever their weights and the cutoff.
+  claim if succeeds {
+    every allergen: Text {
+      result.allergens.has(allergen) == nesting.has_allergen(book, root, allergen)
+    }
+  }
+
+  // An ingredient is listed once if it reaches the cutoff, and otherwise not at all.
+  claim if succeeds {
+    every item in 0..book.items.size {
+      result.entries.count(entry => entry.item == item)
+        == if reaches_cutoff(dried_weight(book, root, item), finished, cutoff) { 1 } else { 0 }
+    }
+  }
+
+  // Each has its own name and its own share of the finished weight.
+  claim if succeeds {
+    every entry in result.entries {
+      entry.item < book.items.size
+        and entry.name == book.items[entry.item].name
+        and is_nearest_tenth(entry.share, dried_weight(book, root, entry.item), finished)
+    }
+  }
+
+  // The heaviest comes first.
+  claim if succeeds {
+    every at in 1..result.entries.size {
+      dried_weight(book, root, result.entries[at - 1].item)
+        >= dried_weight(book, root, result.entries[at].item)
+    }
+  }
+
+  // The label never names something that isn't in the blend.
+  claim if succeeds {
+    every entry in result.entries { nesting.is_in(book, entry.item, root) }
+  }
 
   blend = book.items[root]
   dried = weights.dried_weights(book, root)
@@ -30,20 +82,80 @@ pub fn make(book: Book, root: Size, cutoff: Percent) -> Label {
     fail Problem { place: blend.place, message: "nothing is left of \"{blend.name}\" after drying" }
   }
 
+  prove total.value() == finished
   listed = listed_items(book, dried, total, cutoff)
   Label {
     title: blend.name,
-    entries: listed.map(at => Entry { name: book.items[at].name, share: share(dried[at], total) }),
+    entries: to_entries(book, listed, dried, total),
     cutoff,
     is_shortened: listed.size < dried.count(weight => not weight.is_zero()),
     allergens: nesting.allergens(book, root),
   }
 }
 
+fn to_entries(book: Book, listed: [Size], dried: [Nat], total: Nat) -> List<Entry> {
+  claim result.size == listed.size
+  claim every item: Int {
+    result.count(entry => entry.item == item) == listed.count(at => at == item)
+  }
+
+  claim every n, entry in result {
+    entry.item == listed[n]
+      and entry.item < book.items.size
+      and entry.item < dried.size
+      and entry.name == book.items[entry.item].name
+      and is_nearest_tenth(entry.share, dried[entry.item].value(), total.value())
+  }
+
+  var entries = List<Entry>()
+  for done, at in listed {
+    invariant entries.size == done
+    invariant every item: Int {
+      entries.count(entry => entry.item == item) == listed[..done].count(n => n == item)
+    }
+
+    invariant every n, entry in entries {
+      entry.item == listed[n]
+        and entry.item < book.items.size
+        and entry.item < dried.size
+        and entry.name == book.items[entry.item].name
+        and is_nearest_tenth(entry.share, dried[entry.item].value(), total.value())
+    }
+
+    entries.push(Entry { item: at, name: book.items[at].name, share: share(dried[at], total) })
+  }
+
+  entries
+}
+
 // Returns the positions of the items to list, heaviest first. Equal weights go by name.
 fn listed_items(book: Book, dried: [Nat], total: Nat, cutoff: Percent) -> List<Size> {
+  claim every at in result {
+    at < dried.size and reaches_cutoff(dried[at].value(), total.value(), cutoff)
+  }
+
+  claim every item, weight in dried {
+    result.count(at => at == item)
+      == if reaches_cutoff(weight.value(), total.value(), cutoff) { 1 } else { 0 }
+  }
+
+  claim every at in 1..result.size { dried[result[at - 1]].value() >= dried[result[at]].value() }
+
   var listed = List<Size>()
   for at, weight in dried {
+    invariant every n in listed {
+      n < at and reaches_cutoff(dried[n].value(), total.value(), cutoff)
+    }
+
+    invariant every item in 0..dried.size {
+      listed.count(n => n == item)
+        == if item < at and reaches_cutoff(dried[item].value(), total.value(), cutoff) {
+          1
+        } else {
+          0
+        }
+    }
+
     if is_listed(weight, total, cutoff) { listed.push(at) }
   }
 
@@ -54,12 +166,16 @@ fn listed_items(book: Book, dried: [Nat], total: Nat, cutoff: Percent) -> List<S
 
 // The exact share is compared with the cutoff, and not the rounded one.
 fn is_listed(weight: Nat, total: Nat, cutoff: Percent) -> Bool {
+  claim result == reaches_cutoff(weight.value(), total.value(), cutoff)
+
   scaled = weight.mul(Nat.from_u64(hundred_percent))
   not weight.is_zero() and scaled.compare(total.mul(Nat.from_u64(u64(cutoff)))) >= 0
 }
 
 // Rounds to the nearest tenth of a percent, and a half up.
 fn share(weight: Nat, total: Nat) -> Tenths {
+  claim is_nearest_tenth(result, weight.value(), total.value())
+
   division = weight.mul(Nat.from_u64(2000)).add(total).div_rem(total.add(total))
     else panic("the total isn't 0")
   Int(division.quotient.to_u64() else panic("no weight is more than the total"))

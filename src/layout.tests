@@ -2,9 +2,9 @@ import ./label { Entry }
 
 test "a label has a title, aligned shares and allergens" {
   entries: List<Entry> = [
-    Entry { name: "Thé vert", share: 1000 },
-    Entry { name: "玄米", share: 5 },
-    Entry { name: "Saffron", share: 0 },
+    Entry { item: 0, name: "Thé vert", share: 1000 },
+    Entry { item: 1, name: "玄米", share: 5 },
+    Entry { item: 2, name: "Saffron", share: 0 },
   ]
   allergens: List<Text> = ["MILK", "SOY"]
   label = Label { title: "Gift", entries, cutoff: 10_000, is_shortened: true, allergens }
@@ -23,7 +23,7 @@ test "a label has a title, aligned shares and allergens" {
 }
 
 test "a label says so if it has no allergens, and only mentions a cutoff that left something off" {
-  entries: List<Entry> = [Entry { name: "Tea", share: 1000 }]
+  entries: List<Entry> = [Entry { item: 0, name: "Tea", share: 1000 }]
   label = Label { title: "Plain", entries, cutoff: 2_000_000, is_shortened: false, allergens: [] }
   expect render(label)
     == "Plain\n\nIngredients, by dried weight:\n  Tea  100.0%\n\nAllergens: none declared\n"

@@ -111,7 +111,8 @@ test "a label matches the model's" (recipes: Recipes, cutoff: WholePercent) {
   for (raw, weight) in dried {
     share = weight.times(Fraction { top: total.bottom, bottom: total.top })
     if not share.is_below(fraction(cutoff, 100)) {
-      entries.push(Entry { name: raw.name, share: nearest_tenth(share) })
+      item = linked.find(raw.name) else panic("the sheet defines it")
+      entries.push(Entry { item, name: raw.name, share: nearest_tenth(share) })
     }
   }
 

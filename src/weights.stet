@@ -58,6 +58,7 @@ pub fn dried_weights(book: Book, root: Size) -> List<Nat> {
   require root < book.items.size
   claim result.size == book.items.size
   claim every at, weight in result { weight.value() == dried_weight(book, root, at) }
+  claim every at in 0..result.size { is_in(book, at, root) or dried_weight(book, root, at) == 0 }
 
   // Drying comes after all the mixing, so that no loss can be applied twice.
   var weights = raw_weights(book, root)

@@ -4,6 +4,10 @@ import ./label { Label, Tenths }
 import ./numbers
 
 pub fn render(label: Label) -> Text {
+  // The text ends with all the allergens.
+  claim label.allergens.is_empty()
+    or result.ends_with("\nAllergens: {label.allergens.join(", ")}\n")
+
   "{label.title}\n\n{ingredient_lines(label)}\n{allergen_line(label.allergens)}"
 }
 

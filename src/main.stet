@@ -24,6 +24,10 @@ Options is cli.Cli {
 type UnknownBlend {}
 
 fn compile(options: Options, cutoff: Percent) -> Text {
+  claim if succeeds {
+    io.read never failed and sheet.parse never failed and book.link never failed
+  }
+
   var definitions = List<Definition>()
   for file in options.sheets {
     definitions.append(sheet.parse(file.text(), io.read(file.path())))
@@ -39,6 +43,13 @@ fn report(exit_code: u8, message: Str) -> u8 {
 }
 
 fn main() -> u8 {
+  // Nothing is printed but a finished label, and only if no step has failed.
+  claim before io.write_stdout(printed) {
+    any compile(_, _) returned text { printed == text.bytes }
+  }
+
+  claim never uses Console except [io.write_stdout, cli.read, cli.report]  // cli prints --help.
+
   options = cli.read<Options>("tealabel") catch e { return cli.report(e) }
   cutoff = numbers.parse_percent(options.cutoff)
     else return report(2, "tealabel: expected a cutoff {numbers.percent_hint}")

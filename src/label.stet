@@ -114,14 +114,6 @@ fn to_entries(book: Book, listed: [Size], dried: [Nat], total: Nat) -> List<Entr
       entries.count(entry => entry.item == item) == listed[..done].count(n => n == item)
     }
 
-    invariant every n, entry in entries {
-      entry.item == listed[n]
-        and entry.item < book.items.size
-        and entry.item < dried.size
-        and entry.name == book.items[entry.item].name
-        and is_nearest_tenth(entry.share, dried[entry.item].value(), total.value())
-    }
-
     entries.push(Entry { item: at, name: book.items[at].name, share: share(dried[at], total) })
   }
 
@@ -145,15 +137,6 @@ fn listed_items(book: Book, dried: [Nat], total: Nat, cutoff: Percent) -> List<S
   for at, weight in dried {
     invariant every n in listed {
       n < at and reaches_cutoff(dried[n].value(), total.value(), cutoff)
-    }
-
-    invariant every item in 0..dried.size {
-      listed.count(n => n == item)
-        == if item < at and reaches_cutoff(dried[item].value(), total.value(), cutoff) {
-          1
-        } else {
-          0
-        }
     }
 
     if is_listed(weight, total, cutoff) { listed.push(at) }

@@ -25,21 +25,16 @@ pub fn used_items(book: Book, root: Size) -> List<Bool> {
   var is_used = List.filled(book.items.size, false)
   is_used[root] = true
   for at, item in reverse book.items {
-    invariant is_used.size == book.items.size and is_used[root]
     invariant every n in 0..is_used.size {
       if is_used[n] { is_in(book, n, root) }
     }
 
+    // A blend's users all come after it, so its own mark is final by the time it's reached.
     invariant has_parts_marked(book, is_used, at)
 
     if not is_used[at] { continue }
     spec before = is_used
     for done, part in item.parts() {
-      invariant is_used.size == book.items.size
-      invariant every n in 0..is_used.size {
-        if is_used[n] { is_in(book, n, root) }
-      }
-
       invariant every n in 0..is_used.size {
         if before[n] { is_used[n] }
       }

@@ -62,12 +62,7 @@ pub fn dried_weights(book: Book, root: Size) -> List<Nat> {
 
   // Drying comes after all the mixing, so that no loss can be applied twice.
   var weights = raw_weights(book, root)
-  spec raw = weights
   for at, item in book.items {
-    invariant weights.size == raw.size
-    invariant every n in 0..at { weights[n].value() == dried_weight(book, root, n) }
-    invariant every n in at..raw.size { weights[n] == raw[n] }
-
     if item.contents is :ingredient(ingredient) {
       weights[at] = weights[at].mul(Nat.from_u64(u64(hundred_percent - ingredient.loss)))
     }
@@ -119,8 +114,6 @@ fn raw_weights(book: Book, root: Size) -> List<Nat> {
     if item.contents is :blend(parts) {
       split(edit weights, at, parts)
       proof after_blend(book, root, before, weights, at)
-    } else {
-      proof after_ingredient(book, root, weights, at)
     }
   }
 

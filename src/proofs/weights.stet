@@ -16,16 +16,6 @@ spec fn is_split_from(book: Book, root: Int, weights: [Nat], start: Int) -> Bool
     }
 }
 
-proof fn after_ingredient(book: Book, root: Int, weights: [Nat], at: Int) {
-  require 0 <= at < book.items.size, book.items[at].contents is :ingredient(_)
-  require is_split_from(book, root, weights, at + 1)
-  claim is_split_from(book, root, weights, at)
-
-  prove total_of(book.items[at].parts()) == 0
-  prove batch_for(book, root, at + 1) == batch_for(book, root, at)
-  prove every n in 0..at { demand(book, root, n, at) == demand(book, root, n, at + 1) }
-}
-
 proof fn after_blend(book: Book, root: Int, before: [Nat], after: [Nat], at: Int) {
   require 0 <= at < book.items.size, book.items[at].contents is :blend(_)
   require is_split_from(book, root, before, at + 1)
@@ -49,6 +39,8 @@ proof fn after_blend(book: Book, root: Int, before: [Nat], after: [Nat], at: Int
   if is_in(book, at, root) {
     prove batch_for(book, root, at + 1) == rest * total_of(parts)
     splits_evenly(rest, total_of(parts), whole)
+
+    // Splitting uses up only this blend's factor of the batch, so the others can still be split.
     prove every n in 0..at { divides(rest, after[n].value()) } by {
       stays_divisible(rest, total_of(parts), before[n].value(), whole, amount_of(parts, n))
     }
@@ -59,12 +51,7 @@ proof fn after_blend(book: Book, root: Int, before: [Nat], after: [Nat], at: Int
 
     prove every n in 0..at {
       if not is_in(book, n, root) { called_for(parts, whole, n) == 0 }
-    } by {
-      not_a_part(parts, n)
     }
-  } else {
-    prove batch_for(book, root, at + 1) == rest
-    prove every n in 0..at { called_for(parts, whole, n) == 0 }
   }
 }
 

@@ -17,3 +17,24 @@
    away completely.
 5. A circular recipe, an unknown name or a malformed line gets me an error with the file and the
    line, and never a label.
+
+## Other rules
+- Every sheet that's given has to be free of mistakes, even in blends that the label doesn't use.
+  Only the first mistake is reported.
+- A name may be defined only once across all the sheets, so a sheet can't be given twice.
+- Names match whatever their spacing or the way an accent was typed, but accents count. The label
+  spells a name as its definition does.
+- A definition ends at the next one, or at the end of its sheet.
+- A `#` after the start of a line is ordinary text, so that it can never cut off an allergen.
+- A control character other than a tab is a mistake, even in a comment, and so is a mark that changes
+  the direction of text. Lines end with LF or CR LF.
+- A weight of 0, an empty blend, a second `loss` for one ingredient and `allergens none` are mistakes.
+- A circle is reported at the line that closes it, with every blend on the way round.
+- Allergens are the blender's own words. They're printed in capitals, once each, sorted by character
+  code. A label without any says "none declared".
+- Equal weights are listed by name, in order of character code, ignoring case.
+- A listed ingredient that rounds to 0.0% is shown as <0.1%.
+- An ingredient with a loss of 100% is never listed, but its allergens are declared. If nothing at all
+  is left after drying, that's an error at the blend's first line.
+- The label mentions the cutoff only if it left something off. That may be every ingredient.
+- A raw ingredient can be named in place of a blend, and is then 100% of its label.

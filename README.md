@@ -1,3 +1,75 @@
 # tealabel
 
-Reads tea blend sheets, and prints a blend's ingredient label.
+Reads tea blend sheets, expands one blend down to its raw ingredients, and prints its label: the
+ingredients from heaviest to lightest after drying, and every allergen, however small the amount.
+
+Build it with `stet release -o out/tealabel`. Then name a blend, and all the sheets that it needs:
+
+    $ out/tealabel "Holiday tea" examples/*.tea --cutoff 2%
+    Holiday tea
+
+    Ingredients, by dried weight:
+      Black tea      72.3%
+      Cinnamon       11.1%
+      Apple pieces    6.8%
+      Almond flakes   5.3%
+      Ginger          4.1%
+    Ingredients below 2% are not listed.
+
+    Allergens: MILK, SOY, TREE NUTS
+
+The milk and soy come from a caramel flavouring that's two blends down and below the cutoff.
+
+## Sheets
+A sheet is UTF-8 text, with ingredients and blends in any order.
+
+    # A comment takes a whole line.
+    ingredient Black tea
+
+    ingredient Almond flakes
+      loss 2%
+      allergens tree nuts, sesame
+
+    blend Almond base
+      1.5 kg Black tea
+      200 g Almond flakes
+
+    blend Breakfast
+      300 g Almond base
+      700 g Black tea
+
+- `loss` is the share of an ingredient's weight that disappears in drying, from 0% to 100%. Without
+  it, nothing is lost. `allergens` takes names with commas between them, and may be repeated.
+- A blend's line has a number, a unit (`mg`, `g` or `kg`) and the name of an ingredient or a blend
+  from any sheet. An inner blend is scaled to the weight that's asked for.
+- **Every weight is taken before drying,** including that of an inner blend.
+- A number has at most 6 decimals. Indentation, blank lines and the case of a name don't matter.
+
+## Labels and errors
+A percentage is a share of the whole dried blend, including what's left off. It's rounded to the
+nearest 0.1%, with a half going up, so the list may not add up to 100%. The order and the cutoff go
+by the exact weights. An ingredient that's exactly at the cutoff is listed, and the default is 0%.
+
+A mistake is reported as `blends.tea:7: unknown name "Gnger"`, and no label is printed. The exit code
+is 1 for a mistake on a sheet or an unknown blend, 2 for a wrong option or a sheet that can't be
+read, and 3 if the label couldn't be written.
+
+## What's proved
+Once the sheets have been read and their names looked up, these hold for every recipe:
+- A label's allergens are exactly those of the ingredients in the blend, at any depth, whatever their
+  weights and the cutoff. If there are any, the label's text ends with all of them.
+- An ingredient's weight is the sum of what every branch calls for, with its loss taken off once.
+  Expanding a blend loses no weight, even to rounding, and adds none.
+- An ingredient that has some dried weight and reaches the cutoff is listed once, and nothing else is
+  listed. The heaviest comes first, and each percentage is the nearest tenth.
+- No label is printed after reading, parsing or linking a sheet has failed.
+
+That no circular recipe gets as far as being expanded is checked on every run.
+
+These are only tested: parsing the sheets and the options, looking up names, finding each mistake and
+its line, the order of equal weights, and the rest of the layout, including how the ingredients and
+their percentages are printed. The tests also compare labels with a slow model on generated recipes,
+and run the built program on 20,000 levels of nesting and on 100,000 ingredients.
+
+Exact weights grow with the number of blends in one label. One that mixed 2,000 blends took 0.1 s and
+25 MB, and one that mixed 20,000 took 6 s and 2.3 GB.

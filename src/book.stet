@@ -14,6 +14,8 @@ pub data Item { name: Text, place: Place, contents: Contents }
 
 // An ingredient has no parts.
 pub fn Item.parts(self) -> [Part] {
+  claim if @contents is :blend(parts) { result == parts } else { result.is_empty() }
+
   if @contents is :blend(parts) { parts } else { [] }
 }
 

@@ -1,5 +1,6 @@
 // These tests run the real main on a simulated machine.
 import server/scenarios { CommandResult, run_command, write_file }
+import ./model { Job }
 
 const pantry: [u8] = embed "../examples/pantry.tea"
 const blends: [u8] = embed "../examples/blends.tea"
@@ -89,4 +90,22 @@ test "a damaged sheet gives a label or an error with its place, and never both" 
       expect run.exit_code == 1 and run.stdout == "" and run.stderr.starts_with("new.tea:")
     }
   })
+}
+
+fn run_job(job: Job, sheets: [List<Text>]) -> CommandResult {
+  for number, lines in sheets {
+    write_file(model.sheet_names[number], lines.join(if job.has_crlf { "\r\n" } else { "\n" }))
+  }
+
+  run_command(job.arguments())
+}
+
+test "a label matches the model's" (job: Job) with scenarios {
+  expected = if job.label() is some(stdout) {
+    CommandResult { stdout }
+  } else {
+    CommandResult { exit_code: 1, stderr: job.nothing_left() }
+  }
+
+  with_tool(() => { expect run_job(job, job.sheets()) == expected })
 }

@@ -1,5 +1,6 @@
 // These tests run the real main on a simulated machine.
 import server/scenarios { CommandResult, run_command, write_file }
+import ./mistakes { Mistake }
 import ./model { Job }
 
 const pantry: [u8] = embed "../examples/pantry.tea"
@@ -108,4 +109,16 @@ test "a label matches the model's" (job: Job) with scenarios {
   }
 
   with_tool(() => { expect run_job(job, job.sheets()) == expected })
+}
+
+test "a mistake in a drawn recipe gives its own error, at its own line, and no label" (
+  job: Job,
+  mistake: Mistake,
+) with scenarios {
+  spoiled = mistakes.spoil(job, mistake)
+  with_tool(() => {
+    run = run_job(job, spoiled.sheets)
+    expect run.exit_code == 1 and run.stdout == ""
+    expect spoiled.right_errors.has(run.stderr)
+  })
 }

@@ -64,7 +64,8 @@ type FinePercent = Int where 0 <= it <= 100 * million  // in millionths of a per
 // A few whole grams, in whichever unit, make weights that often tie.
 type Amount = grams(Grams) | fine(Millionths)
 
-// `inner` picks one of the earlier blends. The first blend has none, and uses `raw`.
+// `inner` picks one of the earlier blends. It counts back, so that small numbers nest deeply. The
+// first blend has none, and uses `raw`.
 data Line { amount: Amount, unit: Unit, raw: Raw, inner: u8? }
 
 // The number that's written before the line's unit, in millionths.
@@ -78,13 +79,14 @@ fn Line.number(self) -> Int {
 fn Line.weight(self) -> Int { @number() * @unit.milligrams }
 
 fn Line.blend(self, outer: Int) -> Int? {
-  if outer == 0 { none } else { Int(try @inner) % outer }
+  if outer == 0 { none } else { outer - 1 - Int(try @inner) % outer }
 }
 
 type Sheet = Int where 0 <= it <= 2
 type Lines = List<Line> where 1 <= it.size <= 4
 data Recipe { lines: Lines, sheet: Sheet }
-type Recipes = List<Recipe> where 1 <= it.size <= 5
+pub const max_recipes = 5
+type Recipes = List<Recipe> where 1 <= it.size <= max_recipes
 data Stock { loss: FinePercent?, sheet: Sheet }
 
 // The last two are as close to an ingredient's share as a cutoff can be written.

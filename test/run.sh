@@ -25,7 +25,11 @@ code=0
 "$PROGRAM" L0 deep.tea circle.tea > out 2> err || code=$?
 test "$code" = 1
 test ! -s out
-grep -q '^circle.tea:2: circular recipe: L0 -> L1 -> ' err
+awk 'BEGIN {
+  printf "circle.tea:2: circular recipe: "
+  for (i = 0; i <= 20000; i++) printf "L%d -> ", i
+  print "L0"
+}' | cmp - err
 
 # 100,000 ingredients, written from lightest to heaviest.
 awk 'BEGIN {

@@ -1,4 +1,6 @@
 // The numbers that a blender writes: weights and percentages. Both are read exactly.
+part proofs/numbers
+
 import big { Nat }
 
 const decimal_places = 6
@@ -18,18 +20,53 @@ table Unit | milligrams: u64 {
   kg       | 1_000_000
 }
 
+pub spec fn is_digits(text: [u8]) -> Bool {
+  text.size > 0 and every digit in text { '0' <= digit <= '9' }
+}
+
+// What a written number means, in millionths. It's none if the text isn't a number.
+pub spec fn millionths_in(text: [u8]) -> Int? {
+  (whole, after_point) = text.cut('.')
+  if not is_digits(whole) { return none }
+
+  fraction = after_point else return value_of_digits(whole, 10) * 1_000_000
+  if not is_digits(fraction) or fraction.size > 6 { return none }
+  value_of_digits(whole, 10) * 1_000_000
+    + value_of_digits(fraction, 10) * 10.power(6 - fraction.size)
+}
+
+// What a written weight means, in nanograms.
+pub spec fn weight_in(number: [u8], unit: [u8]) -> Int? {
+  millionths = try millionths_in(number)
+  if unit == "mg" { return millionths }
+  if unit == "g" { return millionths * 1_000 }
+  if unit == "kg" { millionths * 1_000_000 } else { none }
+}
+
+// What a written percentage means, in millionths of a percent.
+pub spec fn percent_in(text: [u8]) -> Int? {
+  if not text.ends_with("%") { return none }
+  millionths = try millionths_in(text[..text.size - 1].trim_end())
+  if millionths <= 100 * 1_000_000 { millionths } else { none }
+}
+
 // Reads a number such as "12" or "0.25" as a count of millionths.
 fn parse_millionths(text: Str) -> Nat? {
+  claim result?.value() == millionths_in(text)
+
   (whole, after_point) = text.cut('.')
   fraction = after_point else "0"
   if whole.is_empty() or not 1 <= fraction.size <= decimal_places { return none }
 
+  proof padded_digits(whole, fraction)
   digits = "{whole}{fraction.pad_end(decimal_places, '0')}"
   Nat.parse_decimal(digits, max_digits: digits.size)
 }
 
 // Reads a number and its unit, such as "2.5" and "kg", as a count of nanograms.
 pub fn parse_weight(number: Str, unit_name: Str) -> Nat? {
+  claim result?.value() == weight_in(number, unit_name)
+
   unit = try Unit.from_name(unit_name)
   millionths = try parse_millionths(number)
   millionths.mul(Nat.from_u64(unit.milligrams))
@@ -38,6 +75,8 @@ pub fn parse_weight(number: Str, unit_name: Str) -> Nat? {
 // Reads a percentage from "0%" to "100%". The sign is required, since a bare 0.5 could mean either
 // a half or half a percent.
 pub fn parse_percent(text: Str) -> Percent? {
+  claim result == percent_in(text)
+
   number = try text.strip_suffix("%")
   millionths = try parse_millionths(number.trim_end())
   Percent.of(try millionths.to_u64())

@@ -43,10 +43,12 @@ pub spec fn weight_in(number: [u8], unit: [u8]) -> Int? {
   if unit == "kg" { millionths * 1_000_000 } else { none }
 }
 
+const spaces = ascii_set(" \t\n\r\u{c}")
+
 // What a written percentage means, in millionths of a percent.
 pub spec fn percent_in(text: [u8]) -> Int? {
   if not text.ends_with("%") { return none }
-  millionths = try millionths_in(text[..text.size - 1].trim_end())
+  millionths = try millionths_in(text[..text.size - 1].trim_end_chars(spaces))
   if millionths <= 100 * 1_000_000 { millionths } else { none }
 }
 

@@ -3,6 +3,7 @@
 import big { Nat }
 import unicode
 import ./numbers { Percent }
+import ./syntax { kind_of, words_from, words_on }
 
 pub data Place { file: Text, line: Int }
 
@@ -77,17 +78,40 @@ fn misplaced(place: Place, keyword: Str) -> Problem {
   Problem { place, message: "`{keyword}` belongs under an `ingredient` line" }
 }
 
+spec fn is_portion_on(portion: Portion, line: [u8]) -> Bool {
+  syntax.weight_among(words_on(line)) == portion.weight.value()
+    and portion.name == words_from(line, 2)
+}
+
 fn parse_line(place: Place, bytes: [u8]) -> Line {
+  claim succeeds == syntax.is_well_formed(bytes)
+  claim if fails problem { problem.place == place }
+  claim if succeeds {
+    match result {
+      :blank => kind_of(bytes) is :blank
+      :heading(definition) => definition.place == place
+        and definition.name == words_from(bytes, 1)
+        and match definition.body {
+          :ingredient(raw) =>
+            kind_of(bytes) is :ingredient and raw.loss == 0 and raw.allergens.is_empty()
+          :blend(portions) => kind_of(bytes) is :blend and portions.is_empty()
+        }
+      :loss(loss) => syntax.loss_on(bytes) == loss
+      :allergens(allergens) =>
+        kind_of(bytes) is :allergens and allergens == syntax.allergens_on(bytes)
+      :portion(portion) =>
+        kind_of(bytes) is :portion and portion.place == place and is_portion_on(portion, bytes)
+    }
+  }
+
   text = (bytes.strip_suffix("\r") else bytes).utf8()
     else fail Problem { place, message: "this line isn't UTF-8 text" }
 
   // Comments are tested too. An editor may show a lone CR as a line break, and what looks like an
   // `allergens` line would then be the end of a comment.
-  for character in text.chars {
-    if character != '\t' and character.is_unsafe_to_print() {
-      code = Int(character).hex(4).upper_ascii()
-      fail Problem { place, message: "this line has a control character (U+{code})" }
-    }
+  if first_control_character(text) is some(character) {
+    code = Int(character).hex(4).upper_ascii()
+    fail Problem { place, message: "this line has a control character (U+{code})" }
   }
 
   words = unicode.words(text)
@@ -106,6 +130,18 @@ fn parse_line(place: Place, bytes: [u8]) -> Line {
   }
 }
 
+fn first_control_character(text: Str) -> Char? {
+  claim (result is none) == syntax.is_printable(text)
+
+  for character in text.chars {
+    invariant syntax.is_printable(text) == syntax.is_printable(_rest)
+
+    if character != '\t' and character.is_unsafe_to_print() { return character }
+  }
+
+  none
+}
+
 fn parse_heading(place: Place, name: Str, take body: Body) -> Line {
   if name.is_empty() { fail Problem { place, message: "the name is missing" } }
   :heading(Definition { name, place, body })
@@ -118,8 +154,19 @@ fn parse_loss(place: Place, text: Str) -> Percent {
 
 // Allergens are kept in capitals, as the label prints them, so that "Milk" and "milk" are one.
 fn parse_allergens(place: Place, text: Str) -> List<Text> {
+  spec written = syntax.allergens_in(text)
+  claim succeeds == every allergen in written { allergen.size > 0 and allergen != "NONE" }
+  claim if succeeds { result == written }
+  claim if fails problem { problem.place == place }
+
   var allergens = List<Text>()
   for word in text.split(',') {
+    spec done = written.size - _rest.remaining().size
+
+    invariant 0 <= done and _rest.remaining() == text.parts(',')[done..]
+    invariant allergens == written[..done]
+    invariant every allergen in allergens { allergen.size > 0 and allergen != "NONE" }
+
     allergen = unicode.nfc(unicode.upper(word.trim()))
     if allergen.is_empty() {
       fail Problem { place, message: "an allergen's name is missing" }
@@ -139,6 +186,15 @@ const line_hint = "expected `ingredient`, `loss`, `allergens`, `blend` or a line
 const portion_hint = "expected {numbers.weight_hint}, then a name"
 
 fn parse_portion(place: Place, words: [Str]) -> Portion {
+  claim succeeds == (syntax.weight_among(words) is some(weight) and weight > 0)
+  claim if succeeds {
+    syntax.weight_among(words) == result.weight.value()
+      and result.name == words[2..].join(" ")
+      and result.place == place
+  }
+
+  claim if fails problem { problem.place == place }
+
   if not words[0][0].is_digit() { fail Problem { place, message: line_hint } }
   [number, unit, _, ..] = words else fail Problem { place, message: portion_hint }
   weight = numbers.parse_weight(number, unit) else fail Problem { place, message: portion_hint }

@@ -1,0 +1,77 @@
+// What the lines of a sheet mean, and which of them are mistakes, for the claims in sheet.stet.
+// None of this runs, and none of it may call the parser that it judges.
+import unicode
+import ./numbers { percent_in, weight_in }
+
+// It's none if the line isn't UTF-8.
+pub spec fn text_of(line: [u8]) -> Str? {
+  (if line.ends_with("\r") { line[..line.size - 1] } else { line }).utf8()
+}
+
+pub spec fn words_on(line: [u8]) -> [Str] {
+  if text_of(line) is some(text) and unicode.words(text) returns _ {
+    unicode.words(text)
+  } else {
+    []
+  }
+}
+
+// The rest of a line, from one of its words on, with single spaces.
+pub spec fn words_from(line: [u8], start: Int) -> [u8] {
+  words = words_on(line)
+  if 0 <= start <= words.size { words[start..].join(" ") } else { [] }
+}
+
+pub spec type Kind = blank | ingredient | blend | loss | allergens | portion
+
+pub spec fn kind_of(line: [u8]) -> Kind {
+  first = words_on(line).first() else return :blank
+  if first.starts_with("#") { return :blank }
+  if first == "ingredient" { return :ingredient }
+  if first == "blend" { return :blend }
+  if first == "loss" { return :loss }
+  if first == "allergens" { :allergens } else { :portion }
+}
+
+// An allergen as the label prints it.
+pub spec fn in_capitals(written: [u8]) -> [u8] {
+  if written.size <= Size.max_items()
+      and written.trim().utf8() is some(text)
+      and unicode.upper(text) returns _
+      and unicode.nfc(unicode.upper(text)) returns _ {
+    unicode.nfc(unicode.upper(text))
+  } else {
+    []
+  }
+}
+
+pub spec fn allergens_in(list: [u8]) -> [[u8]] { list.parts(',').map(part => in_capitals(part)) }
+
+pub spec fn allergens_on(line: [u8]) -> [[u8]] {
+  if kind_of(line) is :allergens { allergens_in(words_from(line, 1)) } else { [] }
+}
+
+pub spec fn loss_on(line: [u8]) -> Int? {
+  if kind_of(line) is :loss { percent_in(words_from(line, 1)) } else { none }
+}
+
+// A blend's line has a number, a unit and at least one word of a name.
+pub spec fn weight_among(words: [Str]) -> Int? {
+  if words.size >= 3 { weight_in(words[0], words[1]) } else { none }
+}
+
+pub spec fn is_printable(text: Str) -> Bool {
+  every character in text.chars { character == '\t' or not character.is_unsafe_to_print() }
+}
+
+// Whether a line makes sense by itself, wherever it stands.
+pub spec fn is_well_formed(line: [u8]) -> Bool {
+  text = text_of(line) else return false
+  is_printable(text) and match kind_of(line) {
+    :blank => true
+    :ingredient | :blend => words_from(line, 1).size > 0
+    :loss => loss_on(line) is not none
+    :allergens => every allergen in allergens_on(line) { allergen.size > 0 and allergen != "NONE" }
+    :portion => weight_among(words_on(line)) is some(weight) and weight > 0
+  }
+}

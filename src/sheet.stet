@@ -30,8 +30,27 @@ pub data Definition { name: Text, place: Place, body: Body }
 type Line = blank | heading(Definition) | loss(Percent) | allergens(List<Text>) | portion(Portion)
 
 pub fn parse(file: Str, contents: [u8]) -> List<Definition> {
+  spec lines = syntax.lines_of(contents)
+  claim succeeds == syntax.has_no_mistake_before(lines, lines.size)
+
+  // An error points to the first line that's at fault.
+  claim if fails problem {
+    problem.place.file == file
+      and syntax.is_mistake(lines, problem.place.line - 1)
+      and syntax.has_no_mistake_before(lines, problem.place.line - 1)
+  }
+
   var definitions = List<Definition>(), has_loss = false, line_number = 0
   for bytes in (contents.strip_prefix("\u{feff}") else contents).split('\n') {
+    invariant 0 <= line_number <= lines.size and _rest.remaining() == lines[line_number..]
+    invariant syntax.has_no_mistake_before(lines, line_number)
+    invariant has_loss == syntax.follows_a_loss(lines, line_number)
+    invariant (definitions.last()?.body is some(:ingredient(_)))
+      == syntax.is_under(lines, line_number, :ingredient)
+    invariant (definitions.last()?.body is some(:blend(_)))
+      == syntax.is_under(lines, line_number, :blend)
+
+    prove bytes == lines[line_number]
     line_number += 1
     place = Place { file, line: line_number }
     match parse_line(place, bytes) {

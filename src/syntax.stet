@@ -3,12 +3,16 @@
 import unicode
 import ./numbers { percent_in, weight_in }
 
-// It's none if the line isn't UTF-8.
+// It's none if the line isn't UTF-8. A proof's lists may be longer than any real one, so the specs
+// here test a size before they call a library.
 pub spec fn text_of(line: [u8]) -> Str? {
+  if line.size > Size.max_items() { return none }
   (if line.ends_with("\r") { line[..line.size - 1] } else { line }).utf8()
 }
 
 pub spec fn words_on(line: [u8]) -> [Str] {
+  opaque
+
   if text_of(line) is some(text) and unicode.words(text) returns _ {
     unicode.words(text)
   } else {
@@ -25,6 +29,8 @@ pub spec fn words_from(line: [u8], start: Int) -> [u8] {
 pub spec type Kind = blank | ingredient | blend | loss | allergens | portion
 
 pub spec fn kind_of(line: [u8]) -> Kind {
+  opaque
+
   first = words_on(line).first() else return :blank
   if first.starts_with("#") { return :blank }
   if first == "ingredient" { return :ingredient }
@@ -66,6 +72,8 @@ pub spec fn is_printable(text: Str) -> Bool {
 
 // Whether a line makes sense by itself, wherever it stands.
 pub spec fn is_well_formed(line: [u8]) -> Bool {
+  opaque
+
   text = text_of(line) else return false
   is_printable(text) and match kind_of(line) {
     :blank => true
@@ -74,4 +82,43 @@ pub spec fn is_well_formed(line: [u8]) -> Bool {
     :allergens => every allergen in allergens_on(line) { allergen.size > 0 and allergen != "NONE" }
     :portion => weight_among(words_on(line)) is some(weight) and weight > 0
   }
+}
+
+// A sheet's lines, without a byte-order mark. The first is at 0, and is called line 1.
+pub spec fn lines_of(contents: [u8]) -> [[u8]] {
+  (if contents.starts_with("\u{feff}") { contents[3..] } else { contents }).parts('\n')
+}
+
+pub spec fn is_heading(line: [u8]) -> Bool { kind_of(line) is :ingredient | :blend }
+
+// Where the nearest heading above a line is.
+pub spec fn heading_above(lines: [[u8]], at: Int) -> Int? {
+  claim if result is some(heading) { 0 <= heading < at <= lines.size }
+
+  if not 0 < at <= lines.size { return none }
+  if is_heading(lines[at - 1]) { at - 1 } else { heading_above(lines, at - 1) }
+}
+
+pub spec fn is_under(lines: [[u8]], at: Int, kind: Kind) -> Bool {
+  heading_above(lines, at) is some(heading) and kind_of(lines[heading]) == kind
+}
+
+// Whether there's a `loss` between a line and its heading.
+pub spec fn follows_a_loss(lines: [[u8]], at: Int) -> Bool {
+  heading_above(lines, at) is some(heading)
+    and any n in heading + 1..at { kind_of(lines[n]) is :loss }
+}
+
+pub spec fn is_mistake(lines: [[u8]], at: Int) -> Bool {
+  if not 0 <= at < lines.size { return false }
+  not is_well_formed(lines[at]) or match kind_of(lines[at]) {
+    :blank | :ingredient | :blend => false
+    :loss => not is_under(lines, at, :ingredient) or follows_a_loss(lines, at)
+    :allergens => not is_under(lines, at, :ingredient)
+    :portion => not is_under(lines, at, :blend)
+  }
+}
+
+pub spec fn has_no_mistake_before(lines: [[u8]], end: Int) -> Bool {
+  every at in 0..end { not is_mistake(lines, at) }
 }

@@ -1,5 +1,7 @@
 // Reads one sheet into its definitions. Names aren't looked up here, since they may be defined
 // further down or on another sheet.
+part proofs/sheet
+
 import big { Nat }
 import unicode
 import ./numbers { Percent }
@@ -29,9 +31,65 @@ pub data Definition { name: Text, place: Place, body: Body }
 // What a line says, whichever definition it's under.
 type Line = blank | heading(Definition) | loss(Percent) | allergens(List<Text>) | portion(Portion)
 
+// Each heading before `end` gives one definition, which has all that's written between it and the
+// next.
+spec fn is_read_up_to(definitions: [Definition], file: Str, lines: [[u8]], end: Int) -> Bool {
+  0 <= end <= lines.size
+    and definitions.map(definition => definition.place.line - 1) == syntax.headings(lines, end)
+    and every n, definition in definitions {
+      is_written_on(
+        definition,
+        file,
+        lines,
+        if n + 1 < definitions.size { definitions[n + 1].place.line - 1 } else { end },
+      )
+    }
+}
+
+// Whether a definition says just what its heading does, and the lines from there up to `end`.
+spec fn is_written_on(definition: Definition, file: Str, lines: [[u8]], end: Int) -> Bool {
+  opaque
+
+  start = definition.place.line
+  if not 1 <= start <= end <= lines.size { return false }
+
+  heading = lines[start - 1]
+  definition.place.file == file
+    and definition.name == words_from(heading, 1)
+    and match definition.body {
+      :ingredient(raw) => kind_of(heading) is :ingredient
+        and raw.allergens == lines[start..end].flat_map(line => syntax.allergens_on(line))
+        and raw.loss == lines[start..end].sum(line => syntax.loss_on(line) else 0)
+      :blend(portions) => kind_of(heading) is :blend
+        and portions.map(portion => portion.place.line - 1)
+          == syntax.portion_lines(lines, start, end)
+        and every portion in portions {
+          portion.place.file == file
+            and start < portion.place.line <= end
+            and is_portion_on(portion, lines[portion.place.line - 1])
+        }
+    }
+}
+
+spec fn keeps_allergens(definitions: [Definition], lines: [[u8]], end: Int) -> Bool {
+  end <= lines.size and every at in 0..end {
+    syntax.allergens_on(lines[at]).is_empty() or any definition in definitions {
+      syntax.heading_above(lines, at) == definition.place.line - 1
+        and definition.body is :ingredient(raw)
+        and every allergen in syntax.allergens_on(lines[at]) {
+          any kept in raw.allergens { kept == allergen }
+        }
+    }
+  }
+}
+
 pub fn parse(file: Str, contents: [u8]) -> List<Definition> {
   spec lines = syntax.lines_of(contents)
   claim succeeds == syntax.has_no_mistake_before(lines, lines.size)
+  claim if succeeds { is_read_up_to(result, file, lines, lines.size) }
+
+  // No allergen is dropped, or given to another ingredient.
+  claim if succeeds { keeps_allergens(result, lines, lines.size) }
 
   // An error points to the first line that's at fault.
   claim if fails problem {
@@ -49,11 +107,18 @@ pub fn parse(file: Str, contents: [u8]) -> List<Definition> {
       == syntax.is_under(lines, line_number, :ingredient)
     invariant (definitions.last()?.body is some(:blend(_)))
       == syntax.is_under(lines, line_number, :blend)
+    invariant syntax.heading_above(lines, line_number)
+      == definitions.last().map(last => last.place.line - 1)
+    invariant keeps_allergens(definitions, lines, line_number)
+    invariant is_read_up_to(definitions, file, lines, line_number)
+    invariant if definitions.last()?.body is some(:ingredient(raw)) { has_loss or raw.loss == 0 }
 
     prove bytes == lines[line_number]
+    spec before = definitions
     line_number += 1
     place = Place { file, line: line_number }
-    match parse_line(place, bytes) {
+    line = parse_line(place, bytes)
+    match line {
       :blank => {}
       :heading(definition) => {
         definitions.push(definition)
@@ -78,6 +143,8 @@ pub fn parse(file: Str, contents: [u8]) -> List<Definition> {
         portions.push(portion)
       }
     }
+
+    proof after_line(before, definitions, file, lines, line_number - 1, place, line)
   }
 
   definitions
@@ -102,26 +169,28 @@ spec fn is_portion_on(portion: Portion, line: [u8]) -> Bool {
     and portion.name == words_from(line, 2)
 }
 
+spec fn is_meaning_of(line: Line, place: Place, bytes: [u8]) -> Bool {
+  match line {
+    :blank => kind_of(bytes) is :blank
+    :heading(definition) => definition.place == place
+      and definition.name == words_from(bytes, 1)
+      and match definition.body {
+        :ingredient(raw) =>
+          kind_of(bytes) is :ingredient and raw.loss == 0 and raw.allergens.is_empty()
+        :blend(portions) => kind_of(bytes) is :blend and portions.is_empty()
+      }
+    :loss(loss) => syntax.loss_on(bytes) == loss
+    :allergens(allergens) =>
+      kind_of(bytes) is :allergens and allergens == syntax.allergens_on(bytes)
+    :portion(portion) =>
+      kind_of(bytes) is :portion and portion.place == place and is_portion_on(portion, bytes)
+  }
+}
+
 fn parse_line(place: Place, bytes: [u8]) -> Line {
   claim succeeds == syntax.is_well_formed(bytes)
   claim if fails problem { problem.place == place }
-  claim if succeeds {
-    match result {
-      :blank => kind_of(bytes) is :blank
-      :heading(definition) => definition.place == place
-        and definition.name == words_from(bytes, 1)
-        and match definition.body {
-          :ingredient(raw) =>
-            kind_of(bytes) is :ingredient and raw.loss == 0 and raw.allergens.is_empty()
-          :blend(portions) => kind_of(bytes) is :blend and portions.is_empty()
-        }
-      :loss(loss) => syntax.loss_on(bytes) == loss
-      :allergens(allergens) =>
-        kind_of(bytes) is :allergens and allergens == syntax.allergens_on(bytes)
-      :portion(portion) =>
-        kind_of(bytes) is :portion and portion.place == place and is_portion_on(portion, bytes)
-    }
-  }
+  claim if succeeds { is_meaning_of(result, place, bytes) }
 
   text = (bytes.strip_suffix("\r") else bytes).utf8()
     else fail Problem { place, message: "this line isn't UTF-8 text" }

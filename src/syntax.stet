@@ -54,6 +54,10 @@ pub spec fn in_capitals(written: [u8]) -> [u8] {
 pub spec fn allergens_in(list: [u8]) -> [[u8]] { list.parts(',').map(part => in_capitals(part)) }
 
 pub spec fn allergens_on(line: [u8]) -> [[u8]] {
+  opaque
+
+  claim kind_of(line) is :allergens or result.is_empty()
+
   if kind_of(line) is :allergens { allergens_in(words_from(line, 1)) } else { [] }
 }
 
@@ -90,6 +94,14 @@ pub spec fn lines_of(contents: [u8]) -> [[u8]] {
 }
 
 pub spec fn is_heading(line: [u8]) -> Bool { kind_of(line) is :ingredient | :blend }
+
+pub spec fn headings(lines: [[u8]], end: Int) -> [Int] {
+  range_list(0, end).filter(at => is_heading(lines.get(at) else []))
+}
+
+pub spec fn portion_lines(lines: [[u8]], start: Int, end: Int) -> [Int] {
+  range_list(start, end).filter(at => kind_of(lines.get(at) else []) is :portion)
+}
 
 // Where the nearest heading above a line is.
 pub spec fn heading_above(lines: [[u8]], at: Int) -> Int? {

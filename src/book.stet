@@ -1,7 +1,10 @@
 // Links the definitions from all the sheets into one book, with no unknown names and no circles.
+part proofs/book
+
 import big { Nat }
 import graph
 import unicode
+import ./naming { is_same_name, key_of, portions_of }
 import ./sheet { Definition, Ingredient, Place, Portion, Problem }
 
 // One line of a blend. `item` is a position in the book. An amount only has meaning in proportion
@@ -30,23 +33,71 @@ pub fn Book.find(self, name: Str) -> Size? {
   @items.find_where(item => unicode.name_key(item.name) == key)
 }
 
+// Whether an item says just what a definition does, with each line linked to the item that it
+// names.
+pub spec fn is_made_from(item: Item, definition: Definition, items: [Item]) -> Bool {
+  portions = portions_of(definition)
+  item.name == definition.name and item.place == definition.place and match item.contents {
+    :ingredient(raw) => definition.body is :ingredient(written) and raw == written
+    :blend(parts) => parts.size == portions.size and every line, part in parts {
+      part.amount.value() == portions[line].weight.value()
+        and part.item < items.size
+        and is_same_name(items[part.item].name, portions[line].name)
+    }
+  }
+}
+
+// Whether there's one item for each definition and no other, and no two items share a name.
+pub spec fn is_linked_from(items: [Item], definitions: [Definition]) -> Bool {
+  items.size == definitions.size
+    and (every definition in definitions {
+      any item in items { is_made_from(item, definition, items) }
+    })
+    and (every item in items {
+      any definition in definitions { is_made_from(item, definition, items) }
+    })
+    and every a in 0..items.size {
+      every b in 0..items.size { a == b or not is_same_name(items[a].name, items[b].name) }
+    }
+}
+
 pub fn link(definitions: [Definition]) -> Book {
+  claim if succeeds { is_linked_from(result.items, definitions) }
+
   numbers = number_names(definitions)
   uses = definitions.map(definition => look_up_portions(definition, numbers))
+  prove is_looked_up(uses, definitions)
   order = graph.Graph.of_lists(uses).reverse_toposort() catch cycle {
     fail circular_recipe(definitions, uses, cycle.nodes)
   }
 
   var positions = List<Size>.filled(definitions.size, 0)
-  for position, number in order { positions[number] = position }
+  for position, number in order {
+    invariant positions.size == definitions.size
+    invariant every number_done in order[..position] {
+      positions[number_done] < position and order[positions[number_done]] == number_done
+    }
 
-  Book { items: order.map(number => to_item(definitions[number], uses[number], positions)) }
+    positions[number] = position
+  }
+
+  prove every n in 0..definitions.size { positions[n] < order.size and order[positions[n]] == n }
+  items = order.map(number => to_item(definitions[number], uses[number], positions))
+  proof all_linked(definitions, uses, order, positions, items)
+  Book { items }
 }
 
 // Maps each name's key to the number of its definition.
 fn number_names(definitions: [Definition]) -> Map<Text, Int> {
+  claim if succeeds {
+    naming.has_distinct_names(definitions) and is_index_of(result, definitions)
+  }
+
   var numbers = Map<Text, Int>()
   for number, definition in definitions {
+    invariant naming.has_distinct_names(definitions[..number])
+      and is_index_of(numbers, definitions[..number])
+
     key = unicode.name_key(definition.name)
     if numbers.get(key) is some(first) {
       message = "\"{definition.name}\" is already defined at {definitions[first].place}"
@@ -61,6 +112,13 @@ fn number_names(definitions: [Definition]) -> Map<Text, Int> {
 
 // Returns the number of the definition that each of a blend's lines names.
 fn look_up_portions(definition: Definition, numbers: Map<Text, Int>) -> List<Int> {
+  spec lines = portions_of(definition)
+  claim if succeeds {
+    result.size == lines.size and every line, number in result {
+      any key, found in numbers { found == number and key == key_of(lines[line].name) }
+    }
+  }
+
   :blend(portions) = definition.body else return []
   if portions.is_empty() {
     fail Problem { place: definition.place, message: "\"{definition.name}\" has nothing in it" }
@@ -83,6 +141,8 @@ fn circular_recipe(definitions: [Definition], uses: [List<Int>], circle: [u32]) 
 }
 
 fn to_item(definition: Definition, uses: [Int], positions: [Size]) -> Item {
+  claim is_renumbered(result, definition, uses, positions)
+
   contents: Contents = match definition.body {
     :ingredient(ingredient) => :ingredient(ingredient)
     :blend(portions) => :blend(to_parts(portions, uses.map(number => positions[number])))

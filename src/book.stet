@@ -5,6 +5,7 @@ import big { Nat }
 import graph
 import unicode
 import ./naming { is_same_name, key_of, portions_of }
+import ./nesting
 import ./sheet { Definition, Ingredient, Place, Portion, Problem }
 
 // One line of a blend. `item` is a position in the book. An amount only has meaning in proportion
@@ -62,7 +63,9 @@ pub spec fn is_linked_from(items: [Item], definitions: [Definition]) -> Bool {
 }
 
 pub fn link(definitions: [Definition]) -> Book {
+  claim succeeds == naming.has_no_fault(definitions)
   claim if succeeds { is_linked_from(result.items, definitions) }
+  claim if fails problem { naming.is_at_fault(definitions, problem.place) }
 
   numbers = number_names(definitions)
   uses = definitions.map(definition => look_up_portions(definition, numbers))
@@ -84,7 +87,9 @@ pub fn link(definitions: [Definition]) -> Book {
   prove every n in 0..definitions.size { positions[n] < order.size and order[positions[n]] == n }
   items = order.map(number => to_item(definitions[number], uses[number], positions))
   proof all_linked(definitions, uses, order, positions, items)
-  Book { items }
+  book = Book { items }
+  proof no_fault(book, definitions)
+  book
 }
 
 // Maps each name's key to the number of its definition.
@@ -119,6 +124,13 @@ fn look_up_portions(definition: Definition, numbers: Map<Text, Int>) -> List<Int
     }
   }
 
+  claim if fails problem {
+    (problem.place == definition.place and definition.body is :blend(_) and lines.is_empty())
+      or any portion in lines {
+        portion.place == problem.place and every key, _ in numbers { key != key_of(portion.name) }
+      }
+  }
+
   :blend(portions) = definition.body else return []
   if portions.is_empty() {
     fail Problem { place: definition.place, message: "\"{definition.name}\" has nothing in it" }
@@ -131,12 +143,18 @@ fn look_up_portions(definition: Definition, numbers: Map<Text, Int>) -> List<Int
 }
 
 // Points to the line that closes the circle, and names each blend on the way round.
-fn circular_recipe(definitions: [Definition], uses: [List<Int>], circle: [u32]) -> Problem {
+fn circular_recipe(definitions: [Definition], uses: [List<Int>], circle: List<u32>) -> Problem {
+  // The library doesn't prove that its circle is real, so each step of it is checked.
+  require every step in 1..circle.size { uses[circle[step - 1]].has(circle[step]) }
+  proved require is_looked_up(uses, definitions)
+  claim naming.is_at_fault(definitions, result.place)
+
   (first, last) = (circle[0], circle[circle.size - 1])
   :blend(portions) = definitions[last].body else panic("only a blend uses anything")
   closing = uses[last].find(first) else panic("a circle's last blend uses its first")
   names = circle.map(number => definitions[number].name).join(" -> ")
   message = "circular recipe: {names} -> {definitions[first].name}"
+  proof closes_circle(definitions, uses, circle, closing)
   Problem { place: portions[closing].place, message }
 }
 

@@ -26,3 +26,57 @@ pub spec fn has_distinct_names(definitions: [Definition]) -> Bool {
     }
   }
 }
+
+pub spec fn is_defined(definitions: [Definition], name: Str) -> Bool {
+  any definition in definitions { is_same_name(definition.name, name) }
+}
+
+pub spec fn has_line_naming(outer: Definition, inner: Definition) -> Bool {
+  any portion in portions_of(outer) { is_same_name(portion.name, inner.name) }
+}
+
+// A way down lists the numbers of some definitions, each of which has a line that names the next.
+pub spec fn is_way_down(definitions: [Definition], way: [u32]) -> Bool {
+  way.size > 0
+    and (every number in way { number < definitions.size })
+    and every step in 1..way.size {
+      has_line_naming(definitions[way[step - 1]], definitions[way[step]])
+    }
+}
+
+// Whether a way leads from what's called `outer` down to the definition with the number `inner`.
+pub spec fn leads(definitions: [Definition], way: [u32], outer: Str, inner: Int) -> Bool {
+  is_way_down(definitions, way)
+    and is_same_name(definitions[way[0]].name, outer)
+    and way[way.size - 1] == inner
+}
+
+// A heading is at fault if its name is taken, or if its blend is empty.
+pub spec fn has_bad_heading(definitions: [Definition], number: Int) -> Bool {
+  definition = definitions.get(number) else return false
+  (any earlier in 0..number { is_same_name(definitions[earlier].name, definition.name) })
+    or (definition.body is :blend(portions) and portions.is_empty())
+}
+
+// A line is at fault if its name is unknown, or leads back to the blend that the line is in.
+pub spec fn is_bad_portion(definitions: [Definition], blend: Int, portion: Portion) -> Bool {
+  not is_defined(definitions, portion.name)
+    or any way: List<u32> { leads(definitions, way, portion.name, blend) }
+}
+
+pub spec fn is_at_fault(definitions: [Definition], place: Place) -> Bool {
+  any number, definition in definitions {
+    (definition.place == place and has_bad_heading(definitions, number))
+      or any portion in portions_of(definition) {
+        portion.place == place and is_bad_portion(definitions, number, portion)
+      }
+  }
+}
+
+pub spec fn has_no_fault(definitions: [Definition]) -> Bool {
+  every number, definition in definitions {
+    not has_bad_heading(definitions, number) and every portion in portions_of(definition) {
+      not is_bad_portion(definitions, number, portion)
+    }
+  }
+}

@@ -59,3 +59,121 @@ proof fn all_linked(
   pigeonhole_in_range(positions, position => position, 0, count)
   prove every at, number in order { positions[number] == at }
 }
+
+proof fn closes_circle(
+  definitions: [Definition],
+  uses: [List<Int>],
+  circle: List<u32>,
+  closing: Int,
+) {
+  require is_looked_up(uses, definitions), 0 < circle.size <= Size.max_items()
+
+  spec last = circle[circle.size - 1]
+
+  require every step in 1..circle.size {
+    circle[step - 1] < uses.size and uses[circle[step - 1]].has(circle[step])
+  }
+
+  require last < uses.size and uses[last].get(closing) == circle[0]
+
+  claim naming.is_at_fault(definitions, portions_of(definitions[last])[closing].place)
+
+  portion = portions_of(definitions[last])[closing]
+  prove every step in 1..circle.size {
+    circle[step] < definitions.size
+      and naming.has_line_naming(definitions[circle[step - 1]], definitions[circle[step]])
+  }
+
+  prove naming.leads(definitions, circle, portion.name, last)
+  prove naming.is_bad_portion(definitions, last, portion)
+}
+
+// Where the item with a name is.
+pub spec fn position_of(book: Book, name: Str) -> Int {
+  book.items.find_where(item => is_same_name(item.name, name)) else -1
+}
+
+pub proof fn has_its_item(book: Book, definitions: [Definition], number: Int) {
+  require is_linked_from(book.items, definitions), 0 <= number < definitions.size
+
+  spec at = position_of(book, definitions[number].name)
+  claim 0 <= at < book.items.size and is_made_from(book.items[at], definitions[number], book.items)
+}
+
+proof fn line_is_a_part(book: Book, definitions: [Definition], number: Int, line: Int) {
+  require is_linked_from(book.items, definitions), 0 <= number < definitions.size
+  require 0 <= line < portions_of(definitions[number]).size
+
+  spec outer = position_of(book, definitions[number].name)
+  spec inner = position_of(book, portions_of(definitions[number])[line].name)
+  claim 0 <= inner < outer < book.items.size
+    and line < book.items[outer].parts().size
+    and book.items[outer].parts()[line].item == inner
+
+  has_its_item(book, definitions, number)
+  prove line < book.items[outer].parts().size
+  part = book.items[outer].parts()[line]
+  prove part.item < outer
+    and is_same_name(book.items[part.item].name, portions_of(definitions[number])[line].name)
+}
+
+// Every way down the sheets is a way down the book, where each step leads to an earlier item.
+pub proof fn way_is_in_book(book: Book, definitions: [Definition], way: [u32], step: Int) {
+  require is_linked_from(book.items, definitions), naming.is_way_down(definitions, way)
+  require 0 <= step < way.size
+
+  spec outer = position_of(book, definitions[way[0]].name)
+  spec inner = position_of(book, definitions[way[step]].name)
+  claim 0 <= inner <= outer and nesting.is_in(book, inner, outer)
+
+  decreases step
+
+  has_its_item(book, definitions, way[step])
+  if step > 0 {
+    way_is_in_book(book, definitions, way, step - 1)
+    blend = definitions[way[step - 1]]
+    prove naming.has_line_naming(blend, definitions[way[step]])
+    if portions_of(blend)
+          .find_where(portion => is_same_name(portion.name, definitions[way[step]].name))
+        is some(line) {
+      line_is_a_part(book, definitions, way[step - 1], line)
+      prove inner == position_of(book, portions_of(blend)[line].name)
+      nesting.part_is_in(book, position_of(book, blend.name), line, outer)
+    }
+  }
+}
+
+proof fn line_is_sound(book: Book, definitions: [Definition], number: Int, line: Int) {
+  require is_linked_from(book.items, definitions), 0 <= number < definitions.size
+  require 0 <= line < portions_of(definitions[number]).size
+
+  spec portion = portions_of(definitions[number])[line]
+  claim not naming.is_bad_portion(definitions, number, portion)
+
+  line_is_a_part(book, definitions, number, line)
+  prove is_same_name(book.items[position_of(book, portion.name)].name, portion.name)
+  prove naming.is_defined(definitions, portion.name)
+  prove every way: List<u32> { not naming.leads(definitions, way, portion.name, number) } by {
+    if naming.leads(definitions, way, portion.name, number) {
+      way_is_in_book(book, definitions, way, way.size - 1)
+      prove position_of(book, definitions[way[0]].name) == position_of(book, portion.name)
+    }
+  }
+}
+
+proof fn no_fault(book: Book, definitions: [Definition]) {
+  require is_linked_from(book.items, definitions), naming.has_distinct_names(definitions)
+  claim naming.has_no_fault(definitions)
+
+  prove every number in 0..definitions.size { not naming.has_bad_heading(definitions, number) } by {
+    has_its_item(book, definitions, number)
+  }
+
+  prove every number, definition in definitions {
+    every line, portion in portions_of(definition) {
+      not naming.is_bad_portion(definitions, number, portion)
+    }
+  } by {
+    line_is_sound(book, definitions, number, line)
+  }
+}

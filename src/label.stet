@@ -2,6 +2,7 @@
 import big { Nat }
 import unicode
 import ./book { Book }
+import ./naming { key_of }
 import ./nesting
 import ./numbers { Percent, hundred_percent }
 import ./sheet { Problem }
@@ -37,12 +38,29 @@ pub fn make(book: Book, root: Size, cutoff: Percent) -> Label {
   require root < book.items.size
   spec finished = finished_weight(book, root)
   claim fails == (finished == 0)
+  claim if fails problem { problem.place == book.items[root].place }
+  claim if succeeds {
+    result.title == book.items[root].name and result.cutoff == cutoff
+  }
+
+  // The label owns up to the cutoff just if that left off something with a dried weight.
+  claim if succeeds {
+    result.is_shortened == any item in 0..book.items.size {
+      dried_weight(book, root, item) > 0
+        and not reaches_cutoff(dried_weight(book, root, item), finished, cutoff)
+    }
+  }
 
   // The allergens are those of the blend's ingredients, whatever their weights and the cutoff.
   claim if succeeds {
     every allergen: Text {
       result.allergens.has(allergen) == nesting.has_allergen(book, root, allergen)
     }
+  }
+
+  // They're sorted, and none is there twice.
+  claim if succeeds {
+    every at in 1..result.allergens.size { result.allergens[at - 1] < result.allergens[at] }
   }
 
   // An ingredient is listed once if it reaches the cutoff, and otherwise not at all.
@@ -67,6 +85,16 @@ pub fn make(book: Book, root: Size, cutoff: Percent) -> Label {
     every at in 1..result.entries.size {
       dried_weight(book, root, result.entries[at - 1].item)
         >= dried_weight(book, root, result.entries[at].item)
+    }
+  }
+
+  // Equal weights go by name.
+  claim if succeeds {
+    every at in 1..result.entries.size {
+      if dried_weight(book, root, result.entries[at - 1].item)
+          == dried_weight(book, root, result.entries[at].item) {
+        key_of(result.entries[at - 1].name) <= key_of(result.entries[at].name)
+      }
     }
   }
 
@@ -122,6 +150,7 @@ fn to_entries(book: Book, listed: [Size], dried: [Nat], total: Nat) -> List<Entr
 
 // Returns the positions of the items to list, heaviest first. Equal weights go by name.
 fn listed_items(book: Book, dried: [Nat], total: Nat, cutoff: Percent) -> List<Size> {
+  require dried.size == book.items.size
   claim every at in result {
     at < dried.size and reaches_cutoff(dried[at].value(), total.value(), cutoff)
   }
@@ -132,6 +161,12 @@ fn listed_items(book: Book, dried: [Nat], total: Nat, cutoff: Percent) -> List<S
   }
 
   claim every at in 1..result.size { dried[result[at - 1]].value() >= dried[result[at]].value() }
+  claim result.size == dried.count(weight => reaches_cutoff(weight.value(), total.value(), cutoff))
+  claim every at in 1..result.size {
+    if dried[result[at - 1]].value() == dried[result[at]].value() {
+      key_of(book.items[result[at - 1]].name) <= key_of(book.items[result[at]].name)
+    }
+  }
 
   var listed = List<Size>()
   for at, weight in dried {

@@ -60,6 +60,7 @@ pub fn used_items(book: Book, root: Size) -> List<Bool> {
 pub fn allergens(book: Book, root: Size) -> List<Text> {
   require root < book.items.size
   claim every allergen: Text { result.has(allergen) == has_allergen(book, root, allergen) }
+  claim every at in 1..result.size { result[at - 1] < result[at] }
 
   is_used = used_items(book, root)
   var found = Set<Text>()

@@ -30,6 +30,12 @@ pub type Book { pub readonly items: List<Item> }
   }
 
 pub fn Book.find(self, name: Str) -> Size? {
+  claim if result is some(at) {
+    at < @items.size and key_of(@items[at].name) == naming.key_of_typed(name)
+  } else {
+    every item in @items { key_of(item.name) != naming.key_of_typed(name) }
+  }
+
   key = unicode.name_key(unicode.words(name).join(" "))
   @items.find_where(item => unicode.name_key(item.name) == key)
 }

@@ -28,13 +28,67 @@ fn compile(options: Options, cutoff: Percent) -> Text {
     io.read never failed and sheet.parse never failed and book.link never failed
   }
 
+  claim if succeeds {
+    any read_sheets(files) returned definitions {
+      files == options.sheets and result == label_text(definitions, options.blend, cutoff)
+    }
+  }
+
+  label_text(read_sheets(options.sheets), options.blend, cutoff)
+}
+
+// Returns the definitions from all the sheets, in order.
+fn read_sheets(files: [cli.File]) -> List<Definition> {
+  // Each file is read once, and what it held is parsed under its own name.
+  claim before io.read(path, _) {
+    files.get(io.read.calls.size) is some(file) and path == file.path()
+  }
+
+  claim before sheet.parse(name, contents) {
+    io.read.calls.size == sheet.parse.calls.size + 1
+      and last io.read returned contents
+      and files.get(sheet.parse.calls.size) is some(file)
+      and name == file.text()
+  }
+
+  claim if succeeds {
+    sheet.parse.calls.size == files.size
+      and result == sheet.parse.calls.flat_map(call => call.result else [])
+  }
+
+  claim fails == (io.read failed _ or sheet.parse failed _)
+
   var definitions = List<Definition>()
-  for file in options.sheets {
+  for done, file in files {
+    invariant io.read.calls.size == done and sheet.parse.calls.size == done
+    invariant io.read never failed and sheet.parse never failed
+    invariant definitions == sheet.parse.calls.flat_map(call => call.result else [])
+
     definitions.append(sheet.parse(file.text(), io.read(file.path())))
   }
 
+  definitions
+}
+
+fn label_text(definitions: [Definition], blend: Str, cutoff: Percent) -> Text {
+  // The text is the label of the blend and the cutoff that were asked for, and each step's
+  // error is passed on as it is.
+  claim if book.link(definitions) fails problem { fails Problem(passed) and passed == problem }
+  claim if book.link(definitions) returns linked {
+    if linked.find(blend) is some(root) {
+      (if label.make(linked, root, cutoff) fails problem {
+        fails Problem(passed) and passed == problem
+      })
+        and if label.make(linked, root, cutoff) returns made {
+          succeeds and layout.shows(result, made, numbers.percent_text(cutoff))
+        }
+    } else {
+      fails UnknownBlend
+    }
+  }
+
   linked = book.link(definitions)
-  root = linked.find(options.blend) else fail UnknownBlend {}
+  root = linked.find(blend) else fail UnknownBlend {}
   layout.render(label.make(linked, root, cutoff))
 }
 

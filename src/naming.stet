@@ -80,3 +80,14 @@ pub spec fn has_no_fault(definitions: [Definition]) -> Bool {
     }
   }
 }
+
+// The key of a name from the command line, which may have any spacing.
+pub spec fn key_of_typed(name: Str) -> [u8] {
+  if name.size <= Size.max_items()
+      and unicode.words(name) returns _
+      and unicode.words(name).join(" ").utf8() is some(tidied) {
+    key_of(tidied)
+  } else {
+    []
+  }
+}

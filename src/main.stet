@@ -96,11 +96,34 @@ fn report(exit_code: u8, message: Str) -> u8 {
   io.report(exit_code, "{system.unquoted_line(message)}")
 }
 
+spec fn is_reported(problem: Problem) -> Bool {
+  any report(_, message) returned _ {
+    message
+      == problem.place.file + ":" + signed_decimal(problem.place.line) + ": " + problem.message
+  }
+}
+
 fn main() -> u8 {
   // Nothing is printed but a finished label, and only if no step has failed.
   claim before io.write_stdout(printed) {
     any compile(_, _) returned text { printed == text.bytes }
   }
+
+  // That label is the one that the command line asks for, and it's printed once, in full.
+  claim before compile(asked, asked_cutoff) {
+    any cli.read<Options>(_, _, _, _, _) returned given {
+      asked == given and numbers.percent_in(given.cutoff) == asked_cutoff
+    }
+  }
+
+  claim io.write_stdout.calls.size <= 1
+  claim after compile(_, _) returned _ { io.write_stdout called }
+  claim every compile(_, _) returned _ { (result == 0) == (io.write_stdout never failed) }
+
+  // A mistake ends the run with an error that starts with its file and line.
+  claim after sheet.parse(_, _) failed problem { result == 1 and is_reported(problem) }
+  claim after book.link(_) failed problem { result == 1 and is_reported(problem) }
+  claim after label.make(_, _, _) failed problem { result == 1 and is_reported(problem) }
 
   claim never uses Console except [io.write_stdout, cli.read, cli.report]  // cli prints --help.
 

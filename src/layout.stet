@@ -50,12 +50,19 @@ pub spec fn shows(text: [u8], label: Label, cutoff: [u8]) -> Bool {
   }
 }
 
+pub spec fn declares(text: [u8], allergen: Text) -> Bool {
+  any all: List<Text> {
+    all.has(allergen) and text.ends_with("\nAllergens: " + all.join(", ") + "\n")
+  }
+}
+
 pub fn render(label: Label) -> Text {
   claim shows(result, label, numbers.percent_text(label.cutoff))
 
   // The text ends with all the allergens.
   claim label.allergens.is_empty()
     or result.ends_with("\nAllergens: {label.allergens.join(", ")}\n")
+  claim every allergen in label.allergens { declares(result, allergen) }
 
   "{label.title}\n\n{ingredient_lines(label)}\n{allergen_line(label.allergens)}"
 }

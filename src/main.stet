@@ -1,10 +1,14 @@
 // tealabel BLEND SHEET... [--cutoff PERCENT]
+part proofs/main
+
 import cli
 import io
 import system
 import ./book
 import ./label
 import ./layout
+import ./naming
+import ./nesting
 import ./numbers { Percent }
 import ./sheet { Definition, Problem }
 
@@ -87,8 +91,18 @@ fn label_text(definitions: [Definition], blend: Str, cutoff: Percent) -> Text {
     }
   }
 
+  // However the sheets' names lead from the blend to an ingredient, its allergens are printed.
+  claim if succeeds {
+    every way: List<u32> {
+      every allergen in naming.allergens_reached(definitions, blend, way) {
+        layout.declares(result, allergen)
+      }
+    }
+  }
+
   linked = book.link(definitions)
   root = linked.find(blend) else fail UnknownBlend {}
+  proof allergens_are_found(linked, definitions, blend, root)
   layout.render(label.make(linked, root, cutoff))
 }
 

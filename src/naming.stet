@@ -91,3 +91,15 @@ pub spec fn key_of_typed(name: Str) -> [u8] {
     []
   }
 }
+
+// The allergens of the ingredient that a way leads to, if it starts at the blend that was asked
+// for.
+pub spec fn allergens_reached(definitions: [Definition], blend: Str, way: [u32]) -> [Text] {
+  if is_way_down(definitions, way)
+      and key_of(definitions[way[0]].name) == key_of_typed(blend)
+      and definitions[way[way.size - 1]].body is :ingredient(raw) {
+    raw.allergens
+  } else {
+    []
+  }
+}

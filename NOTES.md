@@ -20,7 +20,8 @@
 
 ## Other rules
 - Every sheet that's given has to be free of mistakes, even in blends that the label doesn't use.
-  Only the first mistake is reported.
+- Only one mistake is reported: the first malformed line, or else the first name that's defined again,
+  or else the first unknown name or empty blend, or else a circle.
 - A name may be defined only once across all the sheets, so a sheet can't be given twice.
 - Names match whatever their spacing or the way an accent was typed, but accents count. The label
   spells a name as its definition does.

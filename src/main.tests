@@ -45,6 +45,58 @@ test "without a cutoff, everything is listed" with scenarios {
   })
 }
 
+test "a raw ingredient is all of its own label" with scenarios {
+  stdout = """
+    Almond flakes
+
+    Ingredients, by dried weight:
+      Almond flakes  100.0%
+
+    Allergens: TREE NUTS
+
+    """
+  with_tool(() => {
+    expect run_command("'almond flakes' pantry.tea") == CommandResult { stdout }
+  })
+}
+
+test "a cutoff that leaves off every ingredient still leaves the allergens" with scenarios {
+  stdout = """
+    Holiday tea
+
+    Ingredients, by dried weight:
+    Ingredients below 100% are not listed.
+
+    Allergens: MILK, SOY, TREE NUTS
+
+    """
+  with_tool(() => {
+    expect run_command("'Holiday tea' pantry.tea blends.tea -c 100%") == CommandResult { stdout }
+  })
+}
+
+test "a sheet can't be given twice" with scenarios {
+  stderr = "pantry.tea:3: \"Black tea\" is already defined at pantry.tea:3\n"
+  with_tool(() => {
+    expect run_command("Ginger pantry.tea pantry.tea") == CommandResult { exit_code: 1, stderr }
+  })
+}
+
+test "of several mistakes, the kind decides which is reported, and then the line" with scenarios {
+  circle = "blend A\n1 g A\n"
+  unknown = "blend B\n1 g X\n1 g Y\n"
+  (text, stderr) = each(
+    ("{circle}{unknown}ingredient A\nblend", "new.tea:7: the name is missing\n"),
+    ("{circle}{unknown}ingredient A", "new.tea:6: \"A\" is already defined at new.tea:1\n"),
+    ("{circle}{unknown}blend C", "new.tea:4: unknown name \"X\"\n"),
+    ("{circle}blend C\n{unknown}", "new.tea:3: \"C\" has nothing in it\n"),
+  )
+  with_tool(() => {
+    write_file("new.tea", text)
+    expect run_command("A new.tea") == CommandResult { exit_code: 1, stderr }
+  })
+}
+
 test "a mistake on any sheet gives its file and line, and no label" with scenarios {
   (text, stderr) = each(
     ("blend A\n1 g Mint", "new.tea:2: unknown name \"Mint\"\n"),

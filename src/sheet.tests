@@ -53,6 +53,16 @@ test "a line break that isn't LF can't hide an allergen in a comment" {
     == "a.tea:2: this line has a control character (U+2028)"
 }
 
+test "a mark that changes the direction of text is refused, since it could disguise a name" {
+  (mark, code) = each(("\u{202e}", "202E"), ("\u{2067}", "2067"), ("\u{200f}", "200F"))
+  expect error_in("ingredient A\nallergens mi{mark}lk")
+    == "a.tea:2: this line has a control character (U+{code})"
+}
+
+test "any kind of space may stand around an allergen" {
+  expect allergens_of("allergens\u{a0}milk\u{a0},\u{3000}soy\tbean") == ["MILK", "SOY BEAN"]
+}
+
 test "a malformed line is reported with its number" {
   expect error_in("\n{each("ingredient", "blend ")}") == "a.tea:2: the name is missing"
   expect error_in(concat(["\n\nblend Th", [0xe9]])) == "a.tea:3: this line isn't UTF-8 text"

@@ -110,6 +110,8 @@ pub fn parse(file: Str, contents: [u8]) -> List<Definition> {
     invariant syntax.heading_above(lines, line_number)
       == definitions.last().map(last => last.place.line - 1)
     invariant keeps_allergens(definitions, lines, line_number)
+
+    // The definitions so far are those of the lines so far.
     invariant is_read_up_to(definitions, file, lines, line_number)
     invariant if definitions.last()?.body is some(:ingredient(raw)) { has_loss or raw.loss == 0 }
 

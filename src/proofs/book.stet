@@ -51,13 +51,10 @@ proof fn all_linked(
 
   claim is_linked_from(items, definitions)
 
-  prove every n in 0..count { items[positions[n]].name == definitions[n].name }
   prove every at, number in order { is_made_from(items[at], definitions[number], items) }
-  prove every n in 0..count { is_made_from(items[positions[n]], definitions[n], items) }
 
   // The order has every number and is no longer than that, so it has none twice.
   pigeonhole_in_range(positions, position => position, 0, count)
-  prove every at, number in order { positions[number] == at }
 }
 
 proof fn closes_circle(
@@ -85,7 +82,6 @@ proof fn closes_circle(
   }
 
   prove naming.leads(definitions, circle, portion.name, last)
-  prove naming.is_bad_portion(definitions, last, portion)
 }
 
 // Where the item with a name is.
@@ -152,11 +148,9 @@ proof fn line_is_sound(book: Book, definitions: [Definition], number: Int, line:
 
   line_is_a_part(book, definitions, number, line)
   prove is_same_name(book.items[position_of(book, portion.name)].name, portion.name)
-  prove naming.is_defined(definitions, portion.name)
   prove every way: List<u32> { not naming.leads(definitions, way, portion.name, number) } by {
     if naming.leads(definitions, way, portion.name, number) {
       way_is_in_book(book, definitions, way, way.size - 1)
-      prove position_of(book, definitions[way[0]].name) == position_of(book, portion.name)
     }
   }
 }
@@ -164,10 +158,6 @@ proof fn line_is_sound(book: Book, definitions: [Definition], number: Int, line:
 proof fn no_fault(book: Book, definitions: [Definition]) {
   require is_linked_from(book.items, definitions), naming.has_distinct_names(definitions)
   claim naming.has_no_fault(definitions)
-
-  prove every number in 0..definitions.size { not naming.has_bad_heading(definitions, number) } by {
-    has_its_item(book, definitions, number)
-  }
 
   prove every number, definition in definitions {
     every line, portion in portions_of(definition) {

@@ -10,7 +10,6 @@ proof fn allergens_are_found(linked: book.Book, definitions: [Definition], blend
     }
   } by {
     last = way[way.size - 1]
-    book.has_its_item(linked, definitions, way[0])
     book.has_its_item(linked, definitions, last)
     book.way_is_in_book(linked, definitions, way, way.size - 1)
     prove book.position_of(linked, definitions[way[0]].name) == root

@@ -6,10 +6,7 @@ proof fn digits_join(high: [u8], low: [u8]) {
     == value_of_digits(high, 10) * 10.power(low.size) + value_of_digits(low, 10)
   decreases low.size
 
-  if low.size > 0 {
-    digits_join(high, low[..low.size - 1])
-    prove (high + low)[..high.size + low.size - 1] == high + low[..low.size - 1]
-  }
+  if low.size > 0 { digits_join(high, low[..low.size - 1]) }
 }
 
 proof fn zeros_are_zero(zeros: [u8]) {
@@ -29,13 +26,10 @@ proof fn padded_digits(whole: [u8], fraction: [u8]) {
         + value_of_digits(fraction, 10) * 10.power(6 - fraction.size)
   }
 
-  prove every at in 0..whole.size { digits[at] == whole[at] }
-  prove every at in 0..fraction.size { digits[whole.size + at] == fraction[at] }
   if is_digits(fraction) {
     zeros = repeated_byte('0', 6 - fraction.size)
     prove fraction.char_count() == fraction.size
     zeros_are_zero(zeros)
-    digits_join(fraction, zeros)
     digits_join(whole, fraction + zeros)
   }
 }

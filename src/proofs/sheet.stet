@@ -36,7 +36,6 @@ proof fn extends(
 
   start = before.place.line
   prove 1 <= start <= at
-  prove lines[start..at + 1] == lines[start..at] + [lines[at]]
   prove range_list(start, at + 1) == range_list(start, at) + [at]
   prove syntax.portion_lines(lines, start, at + 1)
     == syntax.portion_lines(lines, start, at) + if line is :portion(_) { [at] } else { [] }
@@ -65,13 +64,10 @@ proof fn after_line(
 
   claim is_read_up_to(after, file, lines, at + 1)
 
-  prove range_list(0, at + 1) == range_list(0, at) + [at]
   prove syntax.headings(lines, at + 1)
     == syntax.headings(lines, at) + if line is :heading(_) { [at] } else { [] }
 
-  if line is :heading(definition) {
-    prove is_written_on(definition, file, lines, at + 1)
-  } else if not before.is_empty() {
+  if line is not :heading(_) and not before.is_empty() {
     extends(before[before.size - 1], after[before.size - 1], file, lines, at, place, line)
     prove after.map(definition => definition.place.line - 1)
       == before.map(definition => definition.place.line - 1)

@@ -55,21 +55,45 @@ is 1 for a mistake on a sheet or an unknown blend, 2 for a wrong option or a she
 read, and 3 if the label couldn't be written.
 
 ## What's proved
-Once the sheets have been read and their names looked up, these hold for every recipe:
+These hold for any sheets, from the bytes that are read to the text that's printed:
+- Every allergen, loss and weight gets from its line to its own ingredient or blend, with nothing
+  dropped or added. Numbers and units are read exactly, and each line of a blend is linked to the
+  definition that it names.
 - A label's allergens are exactly those of the ingredients in the blend, at any depth, whatever their
-  weights and the cutoff. If there are any, the label's text ends with all of them.
+  weights and the cutoff. The text ends with all of them, sorted and once each.
 - An ingredient's weight is the sum of what every branch calls for, with its loss taken off once.
   Expanding a blend loses no weight, even to rounding, and adds none.
 - An ingredient that has some dried weight and reaches the cutoff is listed once, and nothing else is
-  listed. The heaviest comes first, and each percentage is the nearest tenth.
-- No label is printed after reading, parsing or linking a sheet has failed.
+  listed. The heaviest comes first, equal weights go by name, and each percentage is the nearest tenth.
+- What's printed is the label of the blend and the cutoff that were asked for, from all the sheets
+  that were given. It has the title, a row for each listed ingredient in order with its percentage, a
+  note if the cutoff left something off, the allergens, and nothing else.
+- A malformed or misplaced line, a name that's defined twice, an empty blend or an unknown name is
+  refused, with exit code 1 and no label. The error has the file and the number of a line that's at
+  fault, and for a malformed or misplaced line, that's the first on its sheet.
+- Sheets with none of those mistakes and no circle are accepted. A blend that they define then gets
+  its label, unless it dries away completely.
 
-That no circular recipe gets as far as being expanded is checked on every run.
+What a line means, and what counts as a mistake, is written out for the proofs in src/syntax.stet,
+src/naming.stet and the spec functions of src/numbers.stet.
 
-These are only tested: parsing the sheets and the options, looking up names, finding each mistake and
-its line, the order of equal weights, and the rest of the layout, including how the ingredients and
-their percentages are printed. The tests also compare labels with a slow model on generated recipes,
-and run the built program on 20,000 levels of nesting and on 100,000 ingredients.
+**Checked on every run.** A library puts the blends in order, and its answer is checked both ways:
+that no circular recipe gets as far as being expanded, and that a circle which it reports is real.
+Given those checks, it's proved that a circle is refused, at one of its own lines.
+
+**Where the proofs stop.** They don't rule out a crash or running out of memory. They rely on Stet's
+libraries to read files, write the output and split the command line into options, and for what
+Unicode says: what a space or a control character is, how an allergen is put into capitals, and when
+two spellings are the same name.
+
+**Only tested:** those jobs of the libraries, the wording of each error, the names that it gives for a
+circle, which mistake is reported if there are several, the errors for a bad command line or an
+unreadable sheet, how the columns line up, and how the cutoff's number is written in the note.
+
+The tests compare the whole command with a slow model, on drawn recipes that are spread over three
+sheets, with mixed units, decimals, any losses, and cutoffs right at an ingredient's share. They put
+mistakes and circles into those recipes and expect the exact error. They also run the built program
+on 20,000 levels of nesting and on 100,000 ingredients.
 
 Exact weights grow with the number of blends in one label. One that mixed 2,000 blends took 0.1 s and
 25 MB, and one that mixed 20,000 took 6 s and 2.3 GB.

@@ -107,6 +107,8 @@ fn label_text(definitions: [Definition], blend: Str, cutoff: Percent) -> Text {
 }
 
 fn report(exit_code: u8, message: Str) -> u8 {
+  claim result == exit_code and io.report called
+
   io.report(exit_code, "{system.unquoted_line(message)}")
 }
 
@@ -128,6 +130,11 @@ fn main() -> u8 {
     any cli.read<Options>(_, _, _, _, _) returned given {
       asked == given and numbers.percent_in(given.cutoff) == asked_cutoff
     }
+  }
+
+  claim cli.read called
+  claim after cli.read<Options>(_, _, _, _, _) returned given {
+    numbers.percent_in(given.cutoff) is none or compile called
   }
 
   claim io.write_stdout.calls.size <= 1

@@ -111,6 +111,24 @@ test "a mistake on any sheet gives its file and line, and no label" with scenari
   })
 }
 
+test "a comma inside an allergen gets an error, and not a shuffled label" with scenarios {
+  (allergens, message) = each(
+    (
+      "coconut (no gluten, soy), milk",
+      "an allergen has to close its brackets before any comma, as in `nuts (almond and pecan)`",
+    ),
+    (
+      "sulphites over 0,001%, milk",
+      "a comma can't stand between digits: write 0.5 or 1000, or put a space after it",
+    ),
+  )
+  with_tool(() => {
+    write_file("new.tea", "ingredient Topping\nallergens {allergens}")
+    expect run_command("Topping new.tea")
+      == CommandResult { exit_code: 1, stderr: "new.tea:2: {message}\n" }
+  })
+}
+
 test "a mistake on the command line gives no label" with scenarios {
   with_tool(() => {
     expect run_command("Mint pantry.tea")

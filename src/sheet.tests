@@ -97,3 +97,44 @@ test "a line under the wrong heading, or under none, is refused" {
   expect error_in("{each("\n\n", "blend B\ningredient A\n")}5 g C")
     == "a.tea:3: a weight belongs under a `blend` line"
 }
+
+type Food = milk | soy | almond | wheat
+
+table Brackets | open: Str | close: Str {
+  round        | "("       | ")"
+  square       | "["       | "]"
+  curly        | "\{"      | "}"
+  wide         | "（"      | "）"
+}
+
+// One allergen, as a blender might word it.
+type Wording =
+  | plain(Food)
+  | amount(Food, whole: u8, fraction: u8, has_comma: Bool)
+  | detailed(Food, Brackets, details: List<Wording>, has_commas: Bool)
+
+fn Wording.written(self) -> Text {
+  match self {
+    :plain(food) => "{food.name}"
+    :amount(food, whole, fraction, has_comma) =>
+      "{food.name} {whole}{if has_comma { "," } else { "." }}{fraction}"
+    :detailed(food, brackets, details, has_commas) => {
+      inside = details.map(detail => detail.written()).join(if has_commas { ", " } else { " and " })
+      "{food.name} {brackets.open}{inside}{brackets.close}"
+    }
+  }
+}
+
+test "each allergen is kept whole, or else it has a comma inside and its line is refused" (
+  first: Wording,
+  others: List<Wording>,
+  is_spaced: Bool,
+) {
+  meant = ([first] + others).map(wording => wording.written())
+  line = "allergens {meant.join(if is_spaced { ", " } else { "," })}"
+  if meant.any(allergen => allergen.has(',')) {
+    expect parse("a.tea", "ingredient A\n{line}") fails Problem { place: Place { line: 2, .. }, .. }
+  } else {
+    expect allergens_of(line) == meant.map(allergen => allergen.upper_ascii())
+  }
+}

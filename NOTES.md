@@ -30,6 +30,8 @@
 - A control character other than a tab is a mistake, even in a comment, and so is a mark that changes
   the direction of text. Lines end with LF or CR LF.
 - A weight of 0, an empty blend, a second `loss` for one ingredient and `allergens none` are mistakes.
+- Every comma on an `allergens` line ends an allergen. One inside brackets or between two digits is a
+  mistake, and so is a bracket that's left open.
 - A circle is reported at the line that closes it, with every blend on the way round.
 - Allergens are the blender's own words. They're printed in capitals, once each, sorted by character
   code. A label without any says "none declared".

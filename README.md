@@ -40,6 +40,7 @@ A sheet is UTF-8 text, with ingredients and blends in any order.
 
 - `loss` is the share of an ingredient's weight that disappears in drying, from 0% to 100%. Without
   it, nothing is lost. `allergens` takes names with commas between them, and may be repeated.
+  A name can't have a comma inside it, so write `tree nuts (almond and pecan)`.
 - A blend's line has a number, a unit (`mg`, `g` or `kg`) and the name of an ingredient or a blend
   from any sheet. An inner blend is scaled to the weight that's asked for.
 - **Every weight is taken before drying,** including that of an inner blend.
@@ -86,9 +87,10 @@ libraries to read files, write the output and split the command line into option
 Unicode says: what a space or a control character is, how an allergen is put into capitals, and when
 two spellings are the same name.
 
-**Only tested:** those jobs of the libraries, the wording of each error, the names that it gives for a
-circle, which mistake is reported if there are several, the errors for a bad command line or an
-unreadable sheet, how the columns line up, and how the cutoff's number is written in the note.
+**Only tested:** those jobs of the libraries, spotting a comma inside an allergen, the wording of each
+error, the names that it gives for a circle, which mistake is reported if there are several, the
+errors for a bad command line or an unreadable sheet, how the columns line up, and how the cutoff's
+number is written in the note.
 
 The tests compare the whole command with a slow model, on drawn recipes that are spread over three
 sheets, with mixed units, decimals, any losses, and cutoffs right at an ingredient's share. They put

@@ -5,6 +5,7 @@ part proofs/sheet
 import big { Nat }
 import unicode
 import ./numbers { Percent }
+import ./spelling
 import ./syntax { kind_of, words_from, words_on }
 
 pub data Place { file: Text, line: Int }
@@ -242,12 +243,20 @@ fn parse_loss(place: Place, text: Str) -> Percent {
     else fail Problem { place, message: "expected a loss {numbers.percent_hint}" }
 }
 
+const digits_hint = "a comma can't stand between digits: write 0.5 or 1000, or put a space after it"
+
+const brackets_hint =
+  "an allergen has to close its brackets before any comma, as in `nuts (almond and pecan)`"
+
 // Allergens are kept in capitals, as the label prints them, so that "Milk" and "milk" are one.
+// The label sorts them, so a comma inside one would scatter its pieces among the others.
 fn parse_allergens(place: Place, text: Str) -> List<Text> {
   spec written = syntax.allergens_in(text)
-  claim succeeds == every allergen in written { allergen.size > 0 and allergen != "NONE" }
+  claim succeeds == syntax.is_allergen_list(text)
   claim if succeeds { result == written }
   claim if fails problem { problem.place == place }
+
+  if spelling.has_comma_between_digits(text) { fail Problem { place, message: digits_hint } }
 
   var allergens = List<Text>()
   for word in text.split(',') {
@@ -255,7 +264,7 @@ fn parse_allergens(place: Place, text: Str) -> List<Text> {
 
     invariant 0 <= done and _rest.remaining() == text.parts(',')[done..]
     invariant allergens == written[..done]
-    invariant every allergen in allergens { allergen.size > 0 and allergen != "NONE" }
+    invariant every allergen in allergens { syntax.is_allergen(allergen) }
 
     allergen = unicode.nfc(unicode.upper(word.trim()))
     if allergen.is_empty() {
@@ -265,6 +274,8 @@ fn parse_allergens(place: Place, text: Str) -> List<Text> {
     if allergen == "NONE" {
       fail Problem { place, message: "if there are no allergens, leave this line out" }
     }
+
+    if spelling.leaves_bracket_open(allergen) { fail Problem { place, message: brackets_hint } }
 
     allergens.push(allergen)
   }

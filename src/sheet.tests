@@ -82,6 +82,15 @@ test "a malformed list of allergens is refused" {
     == "a.tea:2: if there are no allergens, leave this line out"
 }
 
+test "an open bracket is refused, since the allergens after it would seem to be inside" {
+  expect error_in("ingredient A\nallergens {each("nuts (almond", "a) nuts (almond", "a (b (c)")}")
+    == "a.tea:2: {brackets_hint}"
+}
+
+test "a comma that has a digit on just one side is between two allergens" {
+  expect allergens_of("allergens E220,E221, 222 ,223") == ["E220", "E221", "222", "223"]
+}
+
 test "a malformed weight is refused" {
   expect error_in("blend A\n{each("5", "5 g", "5g Black tea", "5 Black tea", "1,5 g B")}")
     == "a.tea:2: expected a number with at most 6 decimals, then mg, g or kg, then a name"

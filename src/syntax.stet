@@ -2,6 +2,7 @@
 // None of this runs, and none of it may call the parser that it judges.
 import unicode
 import ./numbers { percent_in, weight_in }
+import ./spelling
 
 // It's none if the line isn't UTF-8. A proof's lists may be longer than any real one, so the specs
 // here test a size before they call a library.
@@ -53,6 +54,21 @@ pub spec fn in_capitals(written: [u8]) -> [u8] {
 
 pub spec fn allergens_in(list: [u8]) -> [[u8]] { list.parts(',').map(part => in_capitals(part)) }
 
+pub spec fn is_allergen(allergen: [u8]) -> Bool {
+  0 < allergen.size <= Size.max_items()
+    and allergen != "NONE"
+    and allergen.utf8() is some(text)
+    and spelling.leaves_bracket_open(text) returns _
+    and not spelling.leaves_bracket_open(text)
+}
+
+pub spec fn is_allergen_list(list: [u8]) -> Bool {
+  list.size <= Size.max_items()
+    and spelling.has_comma_between_digits(list) returns _
+    and not spelling.has_comma_between_digits(list)
+    and every allergen in allergens_in(list) { is_allergen(allergen) }
+}
+
 pub spec fn allergens_on(line: [u8]) -> [[u8]] {
   opaque
 
@@ -83,7 +99,7 @@ pub spec fn is_well_formed(line: [u8]) -> Bool {
     :blank => true
     :ingredient | :blend => words_from(line, 1).size > 0
     :loss => loss_on(line) is not none
-    :allergens => every allergen in allergens_on(line) { allergen.size > 0 and allergen != "NONE" }
+    :allergens => is_allergen_list(words_from(line, 1))
     :portion => weight_among(words_on(line)) is some(weight) and weight > 0
   }
 }

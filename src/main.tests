@@ -129,6 +129,15 @@ test "a comma inside an allergen gets an error, and not a shuffled label" with s
   })
 }
 
+test "an invisible character can't hide that a name is defined twice" with scenarios {
+  stderr = "new.tea:2: \"Praline\u{200b}\" is already defined at old.tea:3\n"
+  with_tool(() => {
+    write_file("old.tea", "blend Gift\n1 g Praline\ningredient Praline")
+    write_file("new.tea", "# Pasted from the supplier\ningredient Praline\u{200b}\nallergens nuts")
+    expect run_command("Gift old.tea new.tea") == CommandResult { exit_code: 1, stderr }
+  })
+}
+
 test "a mistake on the command line gives no label" with scenarios {
   with_tool(() => {
     expect run_command("Mint pantry.tea")

@@ -1,3 +1,5 @@
+import ./helpers { joiners, other_invisibles, with_inserted }
+
 fn link_sheets(a: Str, b: Str = "") -> Book { link(sheet.parse("a", a) + sheet.parse("b", b)) }
 
 fn error_in(a: Str, b: Str = "") -> Text? {
@@ -40,4 +42,17 @@ test "a circle is reported at the line that closes it" {
 
 test "two branches that meet aren't a circle" {
   expect error_in("blend A\n1 g B\n1 g C\nblend B\n1 g C\nblend C\n1 g T\ningredient T") is none
+}
+
+test "names that look the same are the same, wherever they're compared" (place: u8, other: u8) {
+  invisible = each(joiners + other_invisibles)
+  name = with_inserted("The\u{301} vert", invisible, place)
+  twin = with_inserted("Thé  vert", invisible, other)
+  expect error_in("ingredient Thé vert", "ingredient {name}")
+    == "b:1: \"{name}\" is already defined at a:1"
+
+  book = link_sheets("ingredient {name}\nblend A\n1 g Thé vert\n1 g {twin}")
+  expect book.items[0].name == name
+  expect book.items[1].parts().map(part => part.item) == [0, 0]
+  expect book.find("Thé vert") == 0 and book.find(twin) == 0
 }

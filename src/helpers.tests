@@ -7,3 +7,27 @@ pub fn book_with_top(text: Str) -> (Book, Size) {
   top = linked.find("Top") else panic("the sheet has no Top")
   (linked, top)
 }
+
+// Characters that can't be seen. The marks that change the direction of text are left out, since a
+// sheet may not have them at all.
+pub const joiners: List<Text> = ["\u{200c}", "\u{200d}"]
+
+pub const other_invisibles: List<Text> = [
+  "\u{ad}",
+  "\u{34f}",
+  "\u{180e}",
+  "\u{200b}",
+  "\u{2060}",
+  "\u{2063}",
+  "\u{3164}",
+  "\u{fe0f}",
+  "\u{feff}",
+  "\u{e0041}",
+]
+
+// Puts `extra` in at one of the places between the characters of `text`, or at either end.
+pub fn with_inserted(text: Str, extra: Str, place: u8) -> Text {
+  var pieces: List<Text> = text.char_list().map(character => "{character}")
+  pieces.insert(Int(place) % (pieces.size + 1), extra)
+  pieces.join("")
+}

@@ -1,3 +1,5 @@
+import ./helpers { joiners, other_invisibles, with_inserted }
+
 fn at(line: Int) -> Place { Place { file: "a.tea", line } }
 
 // Returns the sheet's error as it's printed, or none if it has none.
@@ -44,6 +46,26 @@ test "no allergen is lost to a second line or a #" {
 
 test "an allergen has one spelling" {
   expect allergens_of("allergens Se\u{301}same, sésame") == ["SÉSAME", "SÉSAME"]
+}
+
+test "allergens that look the same are the same" (place: u8) {
+  invisible = each(other_invisibles)
+  expect allergens_of("allergens {with_inserted("se\u{301}same  oil, soy", invisible, place)}")
+    == ["SÉSAME OIL", "SOY"]
+  expect error_in("ingredient A\nallergens {with_inserted("none", invisible, place)}")
+    == "a.tea:2: if there are no allergens, leave this line out"
+}
+
+test "an allergen keeps the joiners that its script is spelled with" {
+  word = each("بادام\u{200c}زمینی", "ශ්\u{200d}රී")
+  expect allergens_of("allergens {word}") == [word]
+}
+
+test "a name that can't be seen is missing" {
+  invisible = each(joiners + other_invisibles)
+  expect error_in("{each("ingredient", "blend")} {invisible}") == "a.tea:1: the name is missing"
+  expect error_in("ingredient A\nallergens milk, {invisible}")
+    == "a.tea:2: an allergen's name is missing"
 }
 
 test "a line break that isn't LF can't hide an allergen in a comment" {

@@ -23,8 +23,9 @@
 - Only one mistake is reported: the first malformed line, or else the first name that's defined again,
   or else the first unknown name or empty blend, or else a circle.
 - A name may be defined only once across all the sheets, so a sheet can't be given twice.
-- Names match whatever their spacing or the way an accent was typed, but accents count. The label
-  spells a name as its definition does.
+- Names match whatever their spacing, the way an accent was typed, or any characters that can't be
+  seen, such as a zero-width space or a soft hyphen. Accents count. The label spells a name as its
+  definition does. A name with nothing to see is missing.
 - A definition ends at the next one, or at the end of its sheet.
 - A `#` after the start of a line is ordinary text, so that it can never cut off an allergen.
 - A control character other than a tab is a mistake, even in a comment, and so is a mark that changes
@@ -34,7 +35,8 @@
   mistake, and so is a bracket that's left open.
 - A circle is reported at the line that closes it, with every blend on the way round.
 - Allergens are the blender's own words. They're printed in capitals, once each, sorted by character
-  code. A label without any says "none declared".
+  code. Characters that can't be seen are dropped, apart from the two zero-width joiners that some
+  scripts are spelled with. A label without any allergens says "none declared".
 - Equal weights are listed by name, in order of character code, ignoring case.
 - A listed ingredient that rounds to 0.0% is shown as <0.1%.
 - An ingredient with a loss of 100% is never listed, but its allergens are declared. If nothing at all

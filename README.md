@@ -87,10 +87,13 @@ libraries to read files, write the output and split the command line into option
 Unicode says: what a space or a control character is, how an allergen is put into capitals, and when
 two spellings are the same name.
 
-**Only tested:** those jobs of the libraries, spotting a comma inside an allergen, the wording of each
-error, the names that it gives for a circle, which mistake is reported if there are several, the
-errors for a bad command line or an unreadable sheet, how the columns line up, and how the cutoff's
-number is written in the note.
+**Only tested:**
+- Those jobs of the libraries.
+- Tidying spaces and invisible characters out of a name or an allergen, and spotting a comma inside
+  an allergen. That's src/spelling.stet, which the proofs take as it is.
+- The wording of each error, the names that it gives for a circle, which mistake is reported if there
+  are several, and the errors for a bad command line or an unreadable sheet.
+- How the columns line up, and how the cutoff's number is written in the note.
 
 The tests compare the whole command with a slow model, on drawn recipes that are spread over three
 sheets, with mixed units, decimals, any losses, and cutoffs right at an ingredient's share. They put

@@ -3,10 +3,10 @@ part proofs/book
 
 import big { Nat }
 import graph
-import unicode
 import ./naming { is_same_name, key_of, portions_of }
 import ./nesting
 import ./sheet { Definition, Ingredient, Place, Portion, Problem }
+import ./spelling
 
 // One line of a blend. `item` is a position in the book. An amount only has meaning in proportion
 // to the blend's other amounts.
@@ -31,13 +31,13 @@ pub type Book { pub readonly items: List<Item> }
 
 pub fn Book.find(self, name: Str) -> Size? {
   claim if result is some(at) {
-    at < @items.size and key_of(@items[at].name) == naming.key_of_typed(name)
+    at < @items.size and key_of(@items[at].name) == key_of(name)
   } else {
-    every item in @items { key_of(item.name) != naming.key_of_typed(name) }
+    every item in @items { key_of(item.name) != key_of(name) }
   }
 
-  key = unicode.name_key(unicode.words(name).join(" "))
-  @items.find_where(item => unicode.name_key(item.name) == key)
+  key = spelling.key(name)
+  @items.find_where(item => spelling.key(item.name) == key)
 }
 
 // Whether an item says just what a definition does, with each line linked to the item that it
@@ -109,7 +109,7 @@ fn number_names(definitions: [Definition]) -> Map<Text, Int> {
     invariant naming.has_distinct_names(definitions[..number])
       and is_index_of(numbers, definitions[..number])
 
-    key = unicode.name_key(definition.name)
+    key = spelling.key(definition.name)
     if numbers.get(key) is some(first) {
       message = "\"{definition.name}\" is already defined at {definitions[first].place}"
       fail Problem { place: definition.place, message }
@@ -143,7 +143,7 @@ fn look_up_portions(definition: Definition, numbers: Map<Text, Int>) -> List<Int
   }
 
   portions.map(portion => {
-    numbers.get(unicode.name_key(portion.name))
+    numbers.get(spelling.key(portion.name))
       else fail Problem { place: portion.place, message: "unknown name \"{portion.name}\"" }
   })
 }

@@ -1,11 +1,11 @@
 // Decides what a label says: which ingredients it lists, in what order and with what percentages.
 import big { Nat }
-import unicode
 import ./book { Book }
 import ./naming { key_of }
 import ./nesting
 import ./numbers { Percent, hundred_percent }
 import ./sheet { Problem }
+import ./spelling
 import ./weights { dried_weight }
 
 // A share of the finished blend, in tenths of a percent.
@@ -177,7 +177,7 @@ fn listed_items(book: Book, dried: [Nat], total: Nat, cutoff: Percent) -> List<S
     if is_listed(weight, total, cutoff) { listed.push(at) }
   }
 
-  listed.sort_by(at => unicode.name_key(book.items[at].name))
+  listed.sort_by(at => spelling.key(book.items[at].name))
   listed.sort_with((a, b) => dried[a].compare(dried[b]) > 0)
   listed
 }

@@ -1,12 +1,12 @@
 // What the names on the sheets refer to, for the claims in book.stet and main.stet. None of this
 // runs, and none of it may call the linker that it judges.
-import unicode
 import ./sheet { Definition, Place, Portion }
+import ./spelling
 
 // Two names are the same if their keys are.
 pub spec fn key_of(name: Str) -> [u8] {
-  if name.size <= Size.max_items() and unicode.name_key(name) returns _ {
-    unicode.name_key(name)
+  if name.size <= Size.max_items() and spelling.key(name) returns _ {
+    spelling.key(name)
   } else {
     []
   }
@@ -81,22 +81,11 @@ pub spec fn has_no_fault(definitions: [Definition]) -> Bool {
   }
 }
 
-// The key of a name from the command line, which may have any spacing.
-pub spec fn key_of_typed(name: Str) -> [u8] {
-  if name.size <= Size.max_items()
-      and unicode.words(name) returns _
-      and unicode.words(name).join(" ").utf8() is some(tidied) {
-    key_of(tidied)
-  } else {
-    []
-  }
-}
-
 // The allergens of the ingredient that a way leads to, if it starts at the blend that was asked
 // for.
 pub spec fn allergens_reached(definitions: [Definition], blend: Str, way: [u32]) -> [Text] {
   if is_way_down(definitions, way)
-      and key_of(definitions[way[0]].name) == key_of_typed(blend)
+      and is_same_name(definitions[way[0]].name, blend)
       and definitions[way[way.size - 1]].body is :ingredient(raw) {
     raw.allergens
   } else {

@@ -234,7 +234,7 @@ fn first_control_character(text: Str) -> Char? {
 }
 
 fn parse_heading(place: Place, name: Str, take body: Body) -> Line {
-  if name.is_empty() { fail Problem { place, message: "the name is missing" } }
+  if spelling.key(name).is_empty() { fail Problem { place, message: "the name is missing" } }
   :heading(Definition { name, place, body })
 }
 
@@ -266,12 +266,13 @@ fn parse_allergens(place: Place, text: Str) -> List<Text> {
     invariant allergens == written[..done]
     invariant every allergen in allergens { syntax.is_allergen(allergen) }
 
-    allergen = unicode.nfc(unicode.upper(word.trim()))
-    if allergen.is_empty() {
+    allergen = unicode.nfc(unicode.upper(spelling.tidy(word, keeps_joiners: true)))
+    key = spelling.key(allergen)
+    if key.is_empty() {
       fail Problem { place, message: "an allergen's name is missing" }
     }
 
-    if allergen == "NONE" {
+    if key == "none" {
       fail Problem { place, message: "if there are no allergens, leave this line out" }
     }
 

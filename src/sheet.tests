@@ -54,6 +54,8 @@ test "allergens that look the same are the same" (place: u8) {
     == ["SÉSAME OIL", "SOY"]
   expect error_in("ingredient A\nallergens {with_inserted("none", invisible, place)}")
     == "a.tea:2: if there are no allergens, leave this line out"
+  expect error_in("ingredient A\nallergens {with_inserted("0,5", invisible, place)}")
+    == "a.tea:2: {digits_hint}"
 }
 
 test "an allergen keeps the joiners that its script is spelled with" {

@@ -1,6 +1,7 @@
 // What the lines of a sheet mean, and which of them are mistakes, for the claims in sheet.stet.
 // None of this runs, and none of it may call the parser that it judges.
 import unicode
+import ./naming { key_of }
 import ./numbers { percent_in, weight_in }
 import ./spelling
 
@@ -43,10 +44,11 @@ pub spec fn kind_of(line: [u8]) -> Kind {
 // An allergen as the label prints it.
 pub spec fn in_capitals(written: [u8]) -> [u8] {
   if written.size <= Size.max_items()
-      and written.trim().utf8() is some(text)
-      and unicode.upper(text) returns _
-      and unicode.nfc(unicode.upper(text)) returns _ {
-    unicode.nfc(unicode.upper(text))
+      and written.utf8() is some(text)
+      and spelling.tidy(text, true) returns _
+      and unicode.upper(spelling.tidy(text, true)) returns _
+      and unicode.nfc(unicode.upper(spelling.tidy(text, true))) returns _ {
+    unicode.nfc(unicode.upper(spelling.tidy(text, true)))
   } else {
     []
   }
@@ -54,18 +56,24 @@ pub spec fn in_capitals(written: [u8]) -> [u8] {
 
 pub spec fn allergens_in(list: [u8]) -> [[u8]] { list.parts(',').map(part => in_capitals(part)) }
 
+pub spec fn is_name(name: [u8]) -> Bool {
+  name.size <= Size.max_items() and name.utf8() is some(text) and key_of(text).size > 0
+}
+
 pub spec fn is_allergen(allergen: [u8]) -> Bool {
-  0 < allergen.size <= Size.max_items()
-    and allergen != "NONE"
+  allergen.size <= Size.max_items()
     and allergen.utf8() is some(text)
+    and key_of(text).size > 0
+    and key_of(text) != "none"
     and spelling.leaves_bracket_open(text) returns _
     and not spelling.leaves_bracket_open(text)
 }
 
 pub spec fn is_allergen_list(list: [u8]) -> Bool {
   list.size <= Size.max_items()
-    and spelling.has_comma_between_digits(list) returns _
-    and not spelling.has_comma_between_digits(list)
+    and list.utf8() is some(text)
+    and spelling.has_comma_between_digits(text) returns _
+    and not spelling.has_comma_between_digits(text)
     and every allergen in allergens_in(list) { is_allergen(allergen) }
 }
 
@@ -97,7 +105,7 @@ pub spec fn is_well_formed(line: [u8]) -> Bool {
   text = text_of(line) else return false
   is_printable(text) and match kind_of(line) {
     :blank => true
-    :ingredient | :blend => words_from(line, 1).size > 0
+    :ingredient | :blend => is_name(words_from(line, 1))
     :loss => loss_on(line) is not none
     :allergens => is_allergen_list(words_from(line, 1))
     :portion => weight_among(words_on(line)) is some(weight) and weight > 0

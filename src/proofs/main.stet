@@ -3,7 +3,7 @@ part of main
 
 proof fn allergens_are_found(linked: book.Book, definitions: [Definition], blend: Str, root: Int) {
   require book.is_linked_from(linked.items, definitions), 0 <= root < linked.items.size
-  require naming.key_of(linked.items[root].name) == naming.key_of_typed(blend)
+  require naming.key_of(linked.items[root].name) == naming.key_of(blend)
   claim every way: List<u32> {
     every allergen in naming.allergens_reached(definitions, blend, way) {
       nesting.has_allergen(linked, root, allergen)

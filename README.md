@@ -74,6 +74,7 @@ These hold for any sheets, from the bytes that are read to the text that's print
   fault, and for a malformed or misplaced line, that's the first on its sheet.
 - Sheets with none of those mistakes and no circle are accepted. A blend that they define then gets
   its label, unless it dries away completely.
+- An unknown blend or a sheet that can't be read never ends with exit code 0.
 
 What a line means, and what counts as a mistake, is written out for the proofs in src/syntax.stet,
 src/naming.stet and the spec functions of src/numbers.stet.
@@ -92,7 +93,7 @@ two spellings are the same name.
 - Tidying spaces and invisible characters out of a name or an allergen, and spotting a comma inside
   an allergen. That's src/spelling.stet, which the proofs take as it is.
 - The wording of each error, the names that it gives for a circle, which mistake is reported if there
-  are several, and the errors for a bad command line or an unreadable sheet.
+  are several, and the exact errors for a bad command line or an unreadable sheet.
 - How the columns line up, and how the cutoff's number is written in the note.
 
 The tests compare the whole command with a slow model, on drawn recipes that are spread over three

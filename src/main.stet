@@ -38,6 +38,9 @@ fn compile(options: Options, cutoff: Percent) -> Text {
     }
   }
 
+  // It gives up only if one of its steps does.
+  claim fails == (read_sheets failed _ or label_text failed _)
+
   label_text(read_sheets(options.sheets), options.blend, cutoff)
 }
 
@@ -107,9 +110,10 @@ fn label_text(definitions: [Definition], blend: Str, cutoff: Percent) -> Text {
 }
 
 fn report(exit_code: u8, message: Str) -> u8 {
-  claim result == exit_code and io.report called
+  claim result == exit_code
+  claim any io.report(_, line) returned _ { identical(line, system.unquoted_line(message)) }
 
-  io.report(exit_code, "{system.unquoted_line(message)}")
+  io.report(exit_code, system.unquoted_line(message))
 }
 
 spec fn is_reported(problem: Problem) -> Bool {
@@ -145,6 +149,9 @@ fn main() -> u8 {
   claim after sheet.parse(_, _) failed problem { result == 1 and is_reported(problem) }
   claim after book.link(_) failed problem { result == 1 and is_reported(problem) }
   claim after label.make(_, _, _) failed problem { result == 1 and is_reported(problem) }
+
+  // A run that has no label to print never looks like a success to a script.
+  claim after compile(_, _) failed _ { result != 0 }
 
   claim never uses Console except [io.write_stdout, cli.read, cli.report]  // cli prints --help.
 

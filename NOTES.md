@@ -4,7 +4,21 @@
 - **Is a blend weighed before or after drying when it goes into another?** The spec only says that
   each loss is applied once. Here every amount on a sheet is a weight before drying, so
   `600 g House chai` means 600 g of the undried mix, and everything dries once, at the end. A blender
-  who dries the chai first and then weighs out 600 g would get somewhat different percentages.
+  who dries the chai first and then weighs out 600 g would get different percentages, and maybe
+  another order. 100 g of a mix that loses 80%, with 60 g of tea, is labeled 25% mix and 75% tea. If
+  it was weighed dry, it's really 62.5% mix.
+- **Should every ingredient have to say what its allergens are?** Here one without an `allergens` line
+  has none. So if that line is forgotten, or lost because the sheet was cut short, the label lacks
+  the allergen and nothing warns of it. Requiring the line, with `allergens none` where it applies,
+  would catch most such cases, but most sheets would have to be edited.
+- **Should `1.000 g` be refused?** Here a point always starts the decimals, so it's one gram, though
+  some blenders would mean a thousand. Refusing it would also refuse `1.250 kg`.
+- **Should names that only look alike be one name?** Here `Lady's mantle` with a straight apostrophe
+  and with a curly one are two names, as are names with a Latin and a Cyrillic "a". If both are
+  defined, there's no error, and a blend gets only the allergens of the one that it names.
+- **Will one label ever mix many thousands of blends?** Here weights are exact, so memory grows with
+  the square of their number (README.md has figures). Rounding them would cure that, but could
+  misjudge a tie or an ingredient that's right at the cutoff.
 
 ## Rules that must always hold
 1. Every allergen in my blend is declared, however deep its ingredient is nested and however little

@@ -42,8 +42,11 @@ A sheet is UTF-8 text, with ingredients and blends in any order.
   it, nothing is lost. `allergens` takes names with commas between them, and may be repeated.
   A name can't have a comma inside it, so write `tree nuts (almond and pecan)`.
 - A blend's line has a number, a unit (`mg`, `g` or `kg`) and the name of an ingredient or a blend
-  from any sheet. An inner blend is scaled to the weight that's asked for.
-- **Every weight is taken before drying,** including that of an inner blend.
+  from any sheet. An inner blend is scaled to the weight that's asked for, by the sum of its lines as
+  they're written.
+- **A plain line is weighed before drying,** even if it names a blend.
+- **A line like `dried 300 g Fruit mix` is weighed after drying,** and loses nothing more. A blend's
+  300 g is divided by its exact dried weights. `300 g dried fig` is a plain line that names "dried fig".
 - A number has at most 6 decimals. Indentation, blank lines and the case of a name don't matter.
 
 ## Labels and errors

@@ -10,7 +10,7 @@ import ./spelling
 
 // One line of a blend. `item` is a position in the book. An amount only has meaning in proportion
 // to the blend's other amounts.
-pub data Part { item: Size, amount: Nat } where not amount.is_zero()
+pub data Part { item: Size, amount: Nat, is_dried: Bool } where not amount.is_zero()
 
 pub type Parts = List<Part> where it.size > 0
 pub type Contents = ingredient(Ingredient) | blend(Parts)
@@ -48,6 +48,7 @@ pub spec fn is_made_from(item: Item, definition: Definition, items: [Item]) -> B
     :ingredient(raw) => definition.body is :ingredient(written) and raw == written
     :blend(parts) => parts.size == portions.size and every line, part in parts {
       part.amount.value() == portions[line].weight.value()
+        and part.is_dried == portions[line].is_dried
         and part.item < items.size
         and is_same_name(items[part.item].name, portions[line].name)
     }
@@ -176,5 +177,7 @@ fn to_item(definition: Definition, uses: [Int], positions: [Size]) -> Item {
 }
 
 fn to_parts(portions: [Portion], items: [Size]) -> List<Part> {
-  List.filled_by(portions.size, at => Part { item: items[at], amount: portions[at].weight })
+  List.filled_by(portions.size, at => {
+    Part { item: items[at], amount: portions[at].weight, is_dried: portions[at].is_dried }
+  })
 }

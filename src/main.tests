@@ -38,6 +38,94 @@ test "the example's label" with scenarios {
   })
 }
 
+const orchard = """
+  ingredient Black tea
+    loss 3%
+  ingredient Cinnamon
+  ingredient Apple
+    loss 85%
+  ingredient Orange peel
+    loss 70%
+    allergens sulphites
+
+  blend Fruit mix
+    3 kg Apple
+    1 kg Orange peel
+
+  blend Orchard tea
+    600 g Black tea
+    100 g Cinnamon
+    dried 300 g Fruit mix
+  """
+
+fn expect_run(sheet: Str, arguments: Str, expected: CommandResult) {
+  with_tool(() => {
+    write_file("a.tea", sheet)
+    expect run_command(arguments) == expected
+  })
+}
+
+test "a mix that's weighed from the jar doesn't take its loss again" with scenarios {
+  stdout = """
+    Orchard tea
+
+    Ingredients, by dried weight:
+      Black tea    59.3%
+      Apple        18.3%
+      Orange peel  12.2%
+      Cinnamon     10.2%
+
+    Allergens: SULPHITES
+
+    """
+  expect_run(orchard, "'Orchard tea' a.tea", CommandResult { stdout })
+}
+
+test "an ingredient that's weighed both ways is one row of the label" with scenarios {
+  winter = """
+    ingredient Tea
+    ingredient Apple
+      loss 80%
+    ingredient Dried fig
+    ingredient Almond
+      loss 50%
+      allergens tree nuts
+
+    blend Crunch
+      1 kg Apple
+      1 g Almond
+
+    blend Base
+      dried 100 g Apple
+      300 g Apple
+      100 g dried fig
+
+    blend Winter
+      250 g Base
+      220 g Tea
+      dried 40.1 g Crunch
+    """
+  stdout = """
+    Winter
+
+    Ingredients, by dried weight:
+      Tea        56.4%
+      Apple      30.8%
+      Dried fig  12.8%
+    Ingredients below 2% are not listed.
+
+    Allergens: TREE NUTS
+
+    """
+  expect_run(winter, "Winter a.tea --cutoff 2%", CommandResult { stdout })
+}
+
+test "a dried line needs a weight" with scenarios {
+  stderr = "a.tea:3: expected {numbers.weight_hint}, then a name\n"
+  text = "ingredient Apple\nblend A\n  dried Apple\n"
+  expect_run(text, "A a.tea", CommandResult { exit_code: 1, stderr })
+}
+
 test "without a cutoff, everything is listed" with scenarios {
   with_tool(() => {
     label = run_command("'Holiday tea' pantry.tea blends.tea").stdout

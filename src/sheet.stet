@@ -23,8 +23,8 @@ pub Problem is Shown {
 
 pub data Ingredient { loss: Percent = 0, allergens: List<Text> = [] }
 
-// One line of a blend. Its weight is in nanograms, before drying.
-pub data Portion { name: Text, weight: Nat, place: Place }
+// One line of a blend. Its weight is in nanograms, and was taken after drying if `is_dried`.
+pub data Portion { name: Text, weight: Nat, is_dried: Bool, place: Place }
 
 pub type Body = ingredient(Ingredient) | blend(List<Portion>)
 pub data Definition { name: Text, place: Place, body: Body }
@@ -169,7 +169,8 @@ fn misplaced(place: Place, keyword: Str) -> Problem {
 
 spec fn is_portion_on(portion: Portion, line: [u8]) -> Bool {
   syntax.weight_among(words_on(line)) == portion.weight.value()
-    and portion.name == words_from(line, 2)
+    and portion.is_dried == syntax.starts_with_dried(words_on(line))
+    and portion.name == words_from(line, syntax.name_start(words_on(line)))
 }
 
 spec fn is_meaning_of(line: Line, place: Place, bytes: [u8]) -> Bool {
@@ -291,18 +292,21 @@ fn parse_portion(place: Place, words: [Str]) -> Portion {
   claim succeeds == (syntax.weight_among(words) is some(weight) and weight > 0)
   claim if succeeds {
     syntax.weight_among(words) == result.weight.value()
-      and result.name == words[2..].join(" ")
+      and result.is_dried == syntax.starts_with_dried(words)
+      and result.name == words[syntax.name_start(words)..].join(" ")
       and result.place == place
   }
 
   claim if fails problem { problem.place == place }
 
-  if not words[0][0].is_digit() { fail Problem { place, message: line_hint } }
-  [number, unit, _, ..] = words else fail Problem { place, message: portion_hint }
+  is_dried = words[0] == "dried"
+  if not is_dried and not words[0][0].is_digit() { fail Problem { place, message: line_hint } }
+  rest = if is_dried { words[1..] } else { words }
+  [number, unit, _, ..] = rest else fail Problem { place, message: portion_hint }
   weight = numbers.parse_weight(number, unit) else fail Problem { place, message: portion_hint }
   if weight.is_zero() {
     fail Problem { place, message: "a weight has to be more than 0" }
   }
 
-  Portion { name: words[2..].join(" "), weight, place }
+  Portion { name: rest[2..].join(" "), weight, is_dried, place }
 }

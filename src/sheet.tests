@@ -26,12 +26,28 @@ test "a sheet has ingredients and blends" {
     ingredient Black tea
     """
   almond = Ingredient { loss: 2_500_000, allergens: ["TREE NUTS", "SESAME"] }
-  portion = Portion { name: "Almond flakes", weight: Nat.from_u64(1_500_000_000), place: at(7) }
+  weight = Nat.from_u64(1_500_000_000)
+  portion = Portion { name: "Almond flakes", weight, is_dried: false, place: at(7) }
   expect parse("a.tea", text) == [
     Definition { name: "Almond flakes", place: at(2), body: :ingredient(almond) },
     Definition { name: "No. 5", place: at(6), body: :blend([portion]) },
     Definition { name: "Black tea", place: at(8), body: :ingredient(Ingredient {}) },
   ]
+}
+
+test "`dried` counts only at the start of a line" {
+  definitions = parse("a.tea", "blend A\n dried\t3 g Fig\n3 g dried fig\ndried 3 g dried fig")
+  expect definitions[0].body is :blend(portions)
+    and portions.map(portion => (portion.is_dried, portion.name))
+      == [(true, "Fig"), (false, "dried fig"), (true, "dried fig")]
+}
+
+test "a malformed or misplaced dried line is refused" {
+  expect error_in("blend A\ndried {each("", "Apple", "5 g", "5g Black tea", "dried 5 g B")}")
+    == "a.tea:2: {portion_hint}"
+  expect error_in("blend A\ndried 0 g B") == "a.tea:2: a weight has to be more than 0"
+  expect error_in("blend A\nDried 5 g B") == "a.tea:2: {line_hint}"
+  expect error_in("ingredient A\ndried 5 g B") == "a.tea:2: a weight belongs under a `blend` line"
 }
 
 test "line endings, a byte-order mark and extra spaces make no difference" {

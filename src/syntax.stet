@@ -89,9 +89,16 @@ pub spec fn loss_on(line: [u8]) -> Int? {
   if kind_of(line) is :loss { percent_in(words_from(line, 1)) } else { none }
 }
 
-// A blend's line has a number, a unit and at least one word of a name.
+pub spec fn starts_with_dried(words: [Str]) -> Bool { words.size > 0 and words[0] == "dried" }
+
+// After any `dried`, a blend's line has a number, a unit and at least one word of a name.
+pub spec fn name_start(words: [Str]) -> Int {
+  if starts_with_dried(words) { 3 } else { 2 }
+}
+
 pub spec fn weight_among(words: [Str]) -> Int? {
-  if words.size >= 3 { weight_in(words[0], words[1]) } else { none }
+  start = name_start(words)
+  if words.size > start { weight_in(words[start - 2], words[start - 1]) } else { none }
 }
 
 pub spec fn is_printable(text: Str) -> Bool {

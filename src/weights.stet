@@ -1,46 +1,60 @@
-// Expands a blend into the weights of its raw ingredients, and dries them.
+// Expands a blend into what has to be weighed out for it, and dries that.
 //
 // Nothing is rounded. The weights are those of an imaginary batch that's large enough to split into
 // whole numbers all the way down, so they only have meaning in proportion to each other.
-part proofs/weights
-
 import big { Nat }
 import ./book { Book, Part }
+import ./jars
 import ./nesting { is_in }
 import ./numbers { hundred_percent }
 
-// What an item weighs in the finished batch of `root`: all that went in, less its loss.
+// The weight of each item of the book that's taken before drying, and the weight that's taken
+// after.
+pub data Weights { plain: List<Nat>, dried: List<Nat> }
+
+// What an item weighs in the finished blend: its plain weight less its loss, and all its dried one.
 pub spec fn dried_weight(book: Book, root: Int, item: Int) -> Int {
   :ingredient(raw) = book.items.get(item)?.contents else return 0
-  undried_weight(book, root, item) * (hundred_percent - raw.loss)
+  jars.opened_weight(book, root, item, false) * (hundred_percent - raw.loss)
+    + jars.opened_weight(book, root, item, true) * hundred_percent
 }
 
-// How much of an item goes into the batch. Only the blends after it in the book can call for it.
-pub spec fn undried_weight(book: Book, root: Int, item: Int) -> Int {
-  demand(book, root, item, item + 1)
+// How much of an item is weighed out for a batch of `root`. A blend on a plain line isn't, since
+// its own lines are. Only the blends after an item in the book can call for it.
+pub spec fn weighed_out(book: Book, root: Int, item: Int, is_dried: Bool) -> Int {
+  if is_dried or book.items.get(item)?.contents is some(:ingredient(_)) {
+    demand(book, root, item, is_dried, item + 1)
+  } else {
+    0
+  }
 }
 
-// The sum of what each blend from `start` on calls for of an item. The root is the whole batch.
-pub spec fn demand(book: Book, root: Int, item: Int, start: Int) -> Int {
+// The sum of what each blend from `start` on calls for of an item, on its dried lines or on its
+// plain ones. The root is the whole batch, and only plain lines are followed.
+pub spec fn demand(book: Book, root: Int, item: Int, is_dried: Bool, start: Int) -> Int {
   decreases book.items.size - start
 
   if not 0 <= start < book.items.size {
-    return if item == root { batch_for(book, root, book.items.size) } else { 0 }
+    return if item == root and not is_dried { batch_for(book, root, book.items.size) } else { 0 }
   }
 
-  blend_weight = demand(book, root, start, start + 1)
-  called_for(book.items[start].parts(), blend_weight, item) + demand(book, root, item, start + 1)
+  blend_weight = demand(book, root, start, false, start + 1)
+  called_for(book.items[start].parts(), blend_weight, item, is_dried)
+    + demand(book, root, item, is_dried, start + 1)
 }
 
 // How much of an item it takes to make `weight` of a blend that has these parts.
-pub spec fn called_for(parts: [Part], weight: Int, item: Int) -> Int {
-  if total_of(parts) <= 0 { 0 } else { weight / total_of(parts) * amount_of(parts, item) }
+pub spec fn called_for(parts: [Part], weight: Int, item: Int, is_dried: Bool) -> Int {
+  if total_of(parts) <= 0 { return 0 }
+  weight / total_of(parts) * amount_of(parts, item, is_dried)
 }
 
 pub spec fn total_of(parts: [Part]) -> Int { parts.sum(part => part.amount.value()) }
 
-pub spec fn amount_of(parts: [Part], item: Int) -> Int {
-  parts.sum(part => if part.item == item { part.amount.value() } else { 0 })
+pub spec fn amount_of(parts: [Part], item: Int, is_dried: Bool) -> Int {
+  parts.sum(part => {
+    if part.item == item and part.is_dried == is_dried { part.amount.value() } else { 0 }
+  })
 }
 
 // The product of the totals of the blends in `root` that come before `end`.
@@ -52,6 +66,10 @@ pub spec fn batch_for(book: Book, root: Int, end: Int) -> Int {
   batch_for(book, root, end - 1) * if is_in(book, end - 1, root) and total > 0 { total } else { 1 }
 }
 
+pub spec fn Weights.total(self) -> Int {
+  @plain.sum(weight => weight.value()) + @dried.sum(weight => weight.value())
+}
+
 // Returns the dried weight of each item of the book in a batch of `root`. It's 0 for a blend, and
 // for an ingredient that isn't used.
 pub fn dried_weights(book: Book, root: Size) -> List<Nat> {
@@ -61,18 +79,28 @@ pub fn dried_weights(book: Book, root: Size) -> List<Nat> {
   claim every at in 0..result.size { is_in(book, at, root) or dried_weight(book, root, at) == 0 }
 
   // Drying comes after all the mixing, so that no loss can be applied twice.
-  var weights = raw_weights(book, root)
+  after_drying(book, jars.raw_weights(book, root))
+}
+
+// Returns what each item weighs once it's dry, 100,000,000 times over. No blend may have a plain
+// weight.
+pub fn after_drying(book: Book, take weights: Weights) -> List<Nat> {
+  var finished = take weights.plain
   for at, item in book.items {
     if item.contents is :ingredient(ingredient) {
-      weights[at] = weights[at].mul(Nat.from_u64(u64(hundred_percent - ingredient.loss)))
+      finished[at] = finished[at].mul(Nat.from_u64(u64(hundred_percent - ingredient.loss)))
+    }
+
+    if not weights.dried[at].is_zero() {
+      finished[at] = finished[at].add(weights.dried[at].mul(Nat.from_u64(hundred_percent)))
     }
   }
 
-  weights
+  finished
 }
 
 // No way down passes through a blend twice, so the product of the blends' totals always splits.
-fn batch_size(book: Book, root: Size) -> Nat {
+pub fn batch_size(book: Book, root: Size) -> Nat {
   require root < book.items.size
   claim result.value() == batch_for(book, root, book.items.size)
 
@@ -87,70 +115,47 @@ fn batch_size(book: Book, root: Size) -> Nat {
   size
 }
 
-// Each blend is split just once, after all the blends that use it, however many ways lead to it.
-fn raw_weights(book: Book, root: Size) -> List<Nat> {
-  require root < book.items.size
-  claim result.size == book.items.size
-  claim every at, item in book.items {
-    result[at].value()
-      == if item.contents is :blend(_) { 0 } else { undried_weight(book, root, at) }
-  }
-
-  // Nothing is lost, to rounding or otherwise, and nothing is counted twice.
-  claim result.sum(weight => weight.value()) == batch_for(book, root, book.items.size)
-
-  // What isn't in the blend has no weight.
-  claim every at, weight in result {
-    if not is_in(book, at, root) { weight.value() == 0 }
-  }
-
-  var weights = List.filled(book.items.size, Nat.zero())
-  weights[root] = batch_size(book, root)
-  for at, item in reverse book.items {
-    invariant is_split_from(book, root, weights, at)
-    invariant weights.sum(weight => weight.value()) == batch_for(book, root, book.items.size)
-
-    spec before = weights
-    if item.contents is :blend(parts) {
-      split(edit weights, at, parts)
-      proof after_blend(book, root, before, weights, at)
-    }
-  }
-
-  weights
+// Returns a plain weight of one item, and nothing else.
+pub fn only(book: Book, item: Size, take weight: Nat) -> Weights {
+  var plain = List.filled(book.items.size, Nat.zero())
+  plain[item] = weight
+  Weights { plain, dried: List.filled(book.items.size, Nat.zero()) }
 }
 
-// Moves a blend's weight to its parts, in proportion to their amounts.
-fn split(edit weights: List<Nat>, blend: Size, parts: [Part]) {
-  require blend < weights.size, every part in parts { part.item < blend }
-  spec whole = (old weights)[blend].value()
-  claim weights.size == old weights.size and weights[blend].value() == 0
-  claim every at, weight in weights {
-    at == blend or weight.value() == (old weights)[at].value() + called_for(parts, whole, at)
+// Moves a blend's plain weight to its parts, in proportion to their amounts.
+pub fn split(edit weights: Weights, blend: Size, parts: [Part]) {
+  require blend < weights.plain.size, weights.dried.size == weights.plain.size
+  require every part in parts { part.item < blend }
+  spec whole = (old weights).plain[blend].value()
+  claim weights.plain.size == old weights.plain.size and weights.dried.size == weights.plain.size
+  claim weights.plain[blend].value() == 0
+  claim every at, weight in weights.plain {
+    at == blend
+      or weight.value() == (old weights).plain[at].value() + called_for(parts, whole, at, false)
   }
 
-  claim total_of(parts) > 0
-    and weights.sum(weight => weight.value())
-      == (old weights).sum(weight => weight.value()) - whole % total_of(parts)
+  claim every at, weight in weights.dried {
+    weight.value() == (old weights).dried[at].value() + called_for(parts, whole, at, true)
+  }
 
-  division = weights[blend].div_rem(total_amount(parts)) else panic("a blend has some weight")
-  weights[blend] = Nat.zero()
-  spec start = weights
-  for done, part in parts {
-    invariant weights.size == start.size and weights[blend].value() == 0
-    invariant every at in 0..weights.size {
-      weights[at].value()
-        == start[at].value() + division.quotient.value() * amount_of(parts[..done], at)
+  claim total_of(parts) > 0 and weights.total() == (old weights).total() - whole % total_of(parts)
+
+  division = weights.plain[blend].div_rem(total_amount(parts)) else panic("a blend has some weight")
+  weights.plain[blend] = Nat.zero()
+  add_parts(edit weights.plain, parts, division.quotient, is_dried: false)
+  add_parts(edit weights.dried, parts, division.quotient, is_dried: true)
+}
+
+// Adds a multiple of the dried parts, or of the plain ones, to their items' weights.
+fn add_parts(edit weights: List<Nat>, parts: [Part], times: Nat, is_dried: Bool) {
+  for part in parts {
+    if part.is_dried == is_dried {
+      weights[part.item] = weights[part.item].add(times.mul(part.amount))
     }
-
-    invariant weights.sum(weight => weight.value())
-      == start.sum(weight => weight.value()) + division.quotient.value() * total_of(parts[..done])
-
-    weights[part.item] = weights[part.item].add(division.quotient.mul(part.amount))
   }
 }
 
-fn total_amount(parts: [Part]) -> Nat {
+pub fn total_amount(parts: [Part]) -> Nat {
   claim result.value() == total_of(parts)
 
   var total = Nat.zero()

@@ -40,3 +40,25 @@ test "2^100 ways down take no longer than 100 blends" {
 
   expect proportions(text) == "A=1 Wet=3"
 }
+
+test "a dried line keeps all its weight, at any depth" {
+  expect proportions("{pantry}blend Top\n1 g A\ndried 1 g Wet") == "A=1 Wet=1"
+  line = each("1 g X", "dried 1 g X")
+  expect proportions("{pantry}blend Top\n1 g A\n{line}\nblend X\ndried 3 g Y\nblend Y\n7 g Wet")
+    == "A=1 Wet=1"
+}
+
+test "a dried blend is divided by its dried weights" {
+  expect proportions("{pantry}blend Top\n1 g A\ndried 3 g X\nblend X\n5 g B\n5 g Wet")
+    == "A=1 B=2 Wet=1"
+}
+
+test "a plain line scales a blend by the sum of its lines as written" {
+  expect proportions("{pantry}blend Top\n1 g A\n4 g X\nblend X\ndried 1 g Wet\n1 g Wet")
+    == "A=1 Wet=3"
+}
+
+test "a blend may be weighed both ways" {
+  expect proportions("{pantry}blend Top\n4 g X\ndried 3 g X\n1 g A\nblend X\n1 g B\n1 g Wet")
+    == "A=1 B=4 Wet=2"
+}

@@ -27,6 +27,7 @@ spec fn is_renumbered(item: Item, definition: Definition, uses: [Int], positions
     :ingredient(raw) => definition.body is :ingredient(written) and raw == written
     :blend(parts) => parts.size == portions.size and every line, part in parts {
       part.amount.value() == portions[line].weight.value()
+        and part.is_dried == portions[line].is_dried
         and uses.get(line) is some(number)
         and positions.get(number) == part.item
     }

@@ -47,6 +47,7 @@ A sheet is UTF-8 text, with ingredients and blends in any order.
 - **A plain line is weighed before drying,** even if it names a blend.
 - **A line like `dried 300 g Fruit mix` is weighed after drying,** and loses nothing more. A blend's
   300 g is divided by its exact dried weights. `300 g dried fig` is a plain line that names "dried fig".
+  A dried line is a mistake if every ingredient in what it names has a loss of 100%.
 - A number has at most 6 decimals. Indentation, blank lines and the case of a name don't matter.
 
 ## Labels and errors

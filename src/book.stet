@@ -70,9 +70,19 @@ pub spec fn is_linked_from(items: [Item], definitions: [Definition]) -> Bool {
 }
 
 pub fn link(definitions: [Definition]) -> Book {
-  claim succeeds == naming.has_no_fault(definitions)
+  claim succeeds
+    == (naming.has_no_fault(definitions)
+      and not naming.has_empty_jar(definitions, definitions.size))
   claim if succeeds { is_linked_from(result.items, definitions) }
-  claim if fails problem { naming.is_at_fault(definitions, problem.place) }
+
+  // A dried line of which nothing is left is reported only if there's no other fault.
+  claim if fails problem {
+    if naming.has_no_fault(definitions) {
+      naming.is_first_empty_jar(definitions, problem.place)
+    } else {
+      naming.is_at_fault(definitions, problem.place)
+    }
+  }
 
   numbers = number_names(definitions)
   uses = definitions.map(definition => look_up_portions(definition, numbers))
@@ -96,7 +106,25 @@ pub fn link(definitions: [Definition]) -> Book {
   proof all_linked(definitions, uses, order, positions, items)
   book = Book { items }
   proof no_fault(book, definitions)
+  refuse_empty_jars(book, definitions, positions)
   book
+}
+
+// Goes by the order of the sheets, and not of the book, so that the first such line is reported.
+fn refuse_empty_jars(book: Book, definitions: [Definition], positions: [Size]) {
+  is_gone = nesting.drying_away(book)
+  for number, definition in definitions {
+    :blend(portions) = definition.body else continue
+    for line, part in book.items[positions[number]].parts() {
+      if part.is_dried and is_gone[part.item] {
+        fail nothing_left(book.items[part.item], portions[line].place)
+      }
+    }
+  }
+}
+
+pub fn nothing_left(item: Item, place: Place) -> Problem {
+  Problem { place, message: "nothing is left of \"{item.name}\" after drying" }
 }
 
 // Maps each name's key to the number of its definition.

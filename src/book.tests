@@ -56,3 +56,30 @@ test "names that look the same are the same, wherever they're compared" (place: 
   expect book.items[1].parts().map(part => part.item) == [0, 0]
   expect book.find("Thé vert") == 0 and book.find(twin) == 0
 }
+
+const liquids =
+  "ingredient Water\nloss 100%\ningredient Rum\nloss 100%\ningredient Syrup\nloss 99.999999%"
+
+test "a dried line is a mistake if every ingredient in what it names dries away" {
+  expect error_in("blend A\n1 g Syrup\ndried 1 g water", liquids)
+    == "a:3: nothing is left of \"Water\" after drying"
+  expect error_in("blend A\ndried 1 g B\nblend B\n1 g Rum\n1 g C\nblend C\n1 g Water", liquids)
+    == "a:2: nothing is left of \"B\" after drying"
+  expect error_in("blend A\ndried 1 g B\nblend B\n1 g Rum\n1 g C\nblend C\n1 mg Syrup", liquids)
+    is none
+}
+
+test "the first such line is reported, even if what it names has another" {
+  expect error_in("blend A\ndried 1 g B\ndried 1 g Rum", "blend B\ndried 1 g Water\n{liquids}")
+    == "a:2: nothing is left of \"B\" after drying"
+}
+
+test "any other mistake comes before a dried line of which nothing is left" {
+  (text, error) = each(
+    ("blend B\ndried 1 g B", "b:2: circular recipe: B -> B"),
+    ("blend B\ndried 1 g X", "b:2: unknown name \"X\""),
+    ("blend B", "b:1: \"B\" has nothing in it"),
+    ("ingredient A", "b:1: \"A\" is already defined at a:1"),
+  )
+  expect error_in("blend A\ndried 1 g Rum\n{liquids}", text) == error
+}

@@ -1,6 +1,6 @@
 // Decides what a label says: which ingredients it lists, in what order and with what percentages.
 import big { Nat }
-import ./book { Book }
+import ./book { Book, nothing_left }
 import ./naming { key_of }
 import ./nesting
 import ./numbers { Percent, hundred_percent }
@@ -106,9 +106,7 @@ pub fn make(book: Book, root: Size, cutoff: Percent) -> Label {
   blend = book.items[root]
   dried = weights.dried_weights(book, root)
   total = weights.add_up(dried)
-  if total.is_zero() {
-    fail Problem { place: blend.place, message: "nothing is left of \"{blend.name}\" after drying" }
-  }
+  if total.is_zero() { fail nothing_left(blend, blend.place) }
 
   prove total.value() == finished
   listed = listed_items(book, dried, total, cutoff)

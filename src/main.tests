@@ -120,6 +120,24 @@ test "an ingredient that's weighed both ways is one row of the label" with scena
   expect_run(winter, "Winter a.tea --cutoff 2%", CommandResult { stdout })
 }
 
+test "a dried line of which nothing is left is a mistake, even in an unused blend" with scenarios {
+  text = """
+    ingredient Tea
+    ingredient Water
+      loss 100%
+    blend Plain
+      1 g Tea
+    blend Spray
+      5 g Water
+    blend Unused
+      10 g Tea
+      dried 5 g Spray
+      dried 5 g Water
+    """
+  stderr = "a.tea:10: nothing is left of \"Spray\" after drying\n"
+  expect_run(text, "Plain a.tea", CommandResult { exit_code: 1, stderr })
+}
+
 test "a dried line needs a weight" with scenarios {
   stderr = "a.tea:3: expected {numbers.weight_hint}, then a name\n"
   text = "ingredient Apple\nblend A\n  dried Apple\n"

@@ -1,5 +1,6 @@
 // What the names on the sheets refer to, for the claims in book.stet and main.stet. None of this
 // runs, and none of it may call the linker that it judges.
+import ./numbers { hundred_percent }
 import ./sheet { Definition, Place, Portion }
 import ./spelling
 
@@ -77,6 +78,45 @@ pub spec fn has_no_fault(definitions: [Definition]) -> Bool {
   every number, definition in definitions {
     not has_bad_heading(definitions, number) and every portion in portions_of(definition) {
       not is_bad_portion(definitions, number, portion)
+    }
+  }
+}
+
+// Whether every ingredient that a name leads to, in fewer than `steps` steps, has a loss of 100%.
+pub spec fn dries_away(definitions: [Definition], name: Str, steps: Int) -> Bool {
+  decreases steps
+
+  steps <= 0 or every definition in definitions {
+    if is_same_name(definition.name, name) {
+      match definition.body {
+        :ingredient(raw) => raw.loss == hundred_percent
+        :blend(portions) => every portion in portions {
+          dries_away(definitions, portion.name, steps - 1)
+        }
+      }
+    }
+  }
+}
+
+// Whether a line is dried, and nothing is left of what it names. With no circles, no way down has
+// as many steps as there are definitions.
+pub spec fn is_empty_jar(definitions: [Definition], portion: Portion) -> Bool {
+  portion.is_dried and dries_away(definitions, portion.name, definitions.size)
+}
+
+// Whether any of the first `end` definitions has such a line.
+pub spec fn has_empty_jar(definitions: [Definition], end: Int) -> Bool {
+  any number, definition in definitions {
+    number < end and any portion in portions_of(definition) { is_empty_jar(definitions, portion) }
+  }
+}
+
+pub spec fn is_first_empty_jar(definitions: [Definition], place: Place) -> Bool {
+  any number, definition in definitions {
+    not has_empty_jar(definitions, number) and any line, portion in portions_of(definition) {
+      portion.place == place and is_empty_jar(definitions, portion) and every earlier in 0..line {
+        not is_empty_jar(definitions, portions_of(definition)[earlier])
+      }
     }
   }
 }

@@ -1,5 +1,6 @@
 // What's in a blend, at any depth. Nothing here looks at a weight, so no amount is too small.
 import ./book { Book }
+import ./numbers { hundred_percent }
 
 // Whether `inner` is `outer` itself, or is in one of its parts, at any depth.
 pub spec fn is_in(book: Book, inner: Int, outer: Int) -> Bool {
@@ -14,6 +15,31 @@ pub spec fn has_allergen(book: Book, root: Int, allergen: Text) -> Bool {
   any at, item in book.items {
     is_in(book, at, root) and item.contents is :ingredient(raw) and raw.allergens.has(allergen)
   }
+}
+
+// Whether every ingredient in an item has a loss of 100%.
+pub spec fn dries_away(book: Book, item: Int) -> Bool {
+  decreases item
+
+  if not 0 <= item < book.items.size { return true }
+  if book.items[item].contents is :ingredient(raw) { return raw.loss == hundred_percent }
+  every part in book.items[item].parts() { dries_away(book, part.item) }
+}
+
+// Returns a flag for each item of the book, which is set if nothing is left of it after drying.
+pub fn drying_away(book: Book) -> List<Bool> {
+  claim result.size == book.items.size
+  claim every at in 0..result.size { result[at] == dries_away(book, at) }
+
+  var is_gone = List<Bool>()
+  for item in book.items {
+    is_gone.push(match item.contents {
+      :ingredient(raw) => raw.loss == hundred_percent
+      :blend(parts) => parts.all(part => is_gone[part.item])
+    })
+  }
+
+  is_gone
 }
 
 // Returns a flag for each item of the book, which is set for `root` and for all that's in it.

@@ -287,10 +287,10 @@ fn run_job(job: Job, sheets: [List<Text>]) -> CommandResult {
 }
 
 test "a label matches the model's" (job: Job) with scenarios {
-  expected = if job.label() is some(stdout) {
-    CommandResult { stdout }
+  expected = if job.error() is some(stderr) {
+    CommandResult { exit_code: 1, stderr }
   } else {
-    CommandResult { exit_code: 1, stderr: job.nothing_left() }
+    CommandResult { stdout: job.label() }
   }
 
   with_tool(() => { expect run_job(job, job.sheets()) == expected })

@@ -9,8 +9,17 @@ fn fraction(top: Int, bottom: Int) -> Fraction {
   Fraction { top: Nat.from_u64(u64(top)), bottom: Nat.from_u64(u64(bottom)) }
 }
 
+fn reduced(top: Nat, bottom: Nat) -> Fraction {
+  common = top.gcd(bottom)
+  Fraction { top: quotient(top, common), bottom: quotient(bottom, common) }
+}
+
+fn quotient(top: Nat, bottom: Nat) -> Nat {
+  (top.div_rem(bottom) else panic("no fraction is over 0")).quotient
+}
+
 fn Fraction.times(self, other: Fraction) -> Fraction {
-  Fraction { top: @top.mul(other.top), bottom: @bottom.mul(other.bottom) }
+  reduced(@top.mul(other.top), @bottom.mul(other.bottom))
 }
 
 fn Fraction.over(self, other: Fraction) -> Fraction {
@@ -18,8 +27,13 @@ fn Fraction.over(self, other: Fraction) -> Fraction {
 }
 
 fn Fraction.plus(self, other: Fraction) -> Fraction {
-  top = @top.mul(other.bottom).add(other.top.mul(@bottom))
-  Fraction { top, bottom: @bottom.mul(other.bottom) }
+  reduced(@top.mul(other.bottom).add(other.top.mul(@bottom)), @bottom.mul(other.bottom))
+}
+
+fn sum_of(fractions: [Fraction]) -> Fraction {
+  var sum = fraction(0, 1)
+  for next in fractions { sum = sum.plus(next) }
+  sum
 }
 
 fn Fraction.is_below(self, other: Fraction) -> Bool {
@@ -27,8 +41,7 @@ fn Fraction.is_below(self, other: Fraction) -> Bool {
 }
 
 fn Fraction.floor(self) -> Int {
-  division = @top.div_rem(@bottom) else panic("no fraction is over 0")
-  Int(division.quotient.to_u64() else panic("only shares are rounded"))
+  Int(quotient(@top, @bottom).to_u64() else panic("only shares are rounded"))
 }
 
 const million = 1_000_000
@@ -66,7 +79,7 @@ type Amount = grams(Grams) | fine(Millionths)
 
 // `inner` picks one of the earlier blends. It counts back, so that small numbers nest deeply. The
 // first blend has none, and uses `raw`.
-data Line { amount: Amount, unit: Unit, raw: Raw, inner: u8? }
+data Line { amount: Amount, unit: Unit, raw: Raw, inner: u8?, wants_dried: Bool }
 
 // The number that's written before the line's unit, in millionths.
 fn Line.number(self) -> Int {
@@ -92,12 +105,38 @@ data Stock { loss: FinePercent?, sheet: Sheet }
 // The last two are as close to an ingredient's share as a cutoff can be written.
 type Cutoff = whole(WholePercent) | fine(FinePercent) | just_keeps(Raw) | just_drops(Raw)
 
+// Which of the lines that want to be dried are. `careful` leaves out those that would be mistakes.
+type Drying = careful | careless | no_lines
+
 // The label that's asked for is the last recipe's.
-pub data Job { recipes: Recipes, stock: [Stock; 6], cutoff: Cutoff, has_crlf: Bool }
+pub data Job { recipes: Recipes, stock: [Stock; 6], cutoff: Cutoff, drying: Drying, has_crlf: Bool }
 
 fn Job.top(self) -> Int { @recipes.size - 1 }
 
 fn Job.loss(self, raw: Raw) -> Int { @stock[Int(raw)].loss else raw.usual_loss * million }
+
+// Returns every ingredient in what a line of the blend `outer` names.
+fn Job.raws_in(self, outer: Int, line: Line) -> List<Raw> {
+  inner = line.blend(outer) else return [line.raw]
+  @recipes[inner].lines.flat_map(inner_line => @raws_in(inner, inner_line))
+}
+
+fn Job.dries_away(self, outer: Int, line: Line) -> Bool {
+  @raws_in(outer, line).all(raw => @loss(raw) == 100 * million)
+}
+
+fn Job.is_dried(self, outer: Int, line: Line) -> Bool {
+  line.wants_dried and match @drying {
+    :careful => not @dries_away(outer, line)
+    :careless => true
+    :no_lines => false
+  }
+}
+
+// The name of what a line names, as its definition spells it.
+fn Line.title(self, outer: Int) -> Text {
+  if @blend(outer) is some(inner) { "mix {inner}" } else { "{@raw.title}" }
+}
 
 pub const sheet_names: List<Text> = ["a.tea", "b.tea", "c.tea"]
 
@@ -109,7 +148,8 @@ pub fn Job.sheets(self) -> List<List<Text>> {
     sheet.push("blend mix {number}")
     for line in recipe.lines {
       name = if line.blend(number) is some(inner) { "Mix  {inner}" } else { "{line.raw.title}" }
-      sheet.push("  {decimal_text(line.number())} {line.unit.name}\t{name.upper_ascii()}")
+      start = if @is_dried(number, line) { " dried " } else { "  " }
+      sheet.push("{start}{decimal_text(line.number())} {line.unit.name}\t{name.upper_ascii()}")
     }
 
     sheet.push("")
@@ -130,35 +170,38 @@ pub fn Job.arguments(self) -> Text {
   "'MIX {@top()}' {sheet_names.join(" ")} --cutoff {decimal_text(@cutoff_millionths())}%"
 }
 
-// Returns the part of a blend that's `raw`, before drying.
-fn Job.part_of(self, number: Int, raw: Raw) -> Fraction {
+// Returns the dried weight of each ingredient in one gram of a blend, as its lines are written.
+fn Job.dried_from(self, number: Int) -> List<Fraction> {
   lines = @recipes[number].lines
-  var sum = fraction(0, 1)
+  total = lines.sum(line => line.weight())
+  var sums = List.filled(Raw.all.size, fraction(0, 1))
   for line in lines {
-    if line.blend(number) is some(inner) {
-      sum = sum.plus(@part_of(inner, raw).times(fraction(line.weight(), 1)))
-    } else if line.raw == raw {
-      sum = sum.plus(fraction(line.weight(), 1))
+    weights = if line.blend(number) is some(inner) {
+      @dried_from(inner)
+    } else {
+      kept = fraction(100 * million - @loss(line.raw), 100 * million)
+      Raw.all.map(raw => if raw == line.raw { kept } else { fraction(0, 1) })
     }
+
+    // A dried line's weights add up to all that's written.
+    var scale = fraction(line.weight(), total)
+    if @is_dried(number, line) { scale = scale.over(sum_of(weights)) }
+    for at, weight in weights { sums[at] = sums[at].plus(weight.times(scale)) }
   }
 
-  sum.over(fraction(lines.sum(line => line.weight()), 1))
+  sums
 }
 
 // Returns the share of each ingredient that's left after drying, heaviest first.
 fn Job.shares(self) -> List<(Raw, Fraction)> {
-  var dried = List<(Raw, Fraction)>(), total = fraction(0, 1)
-  for raw in Raw.all {
-    weight = @part_of(@top(), raw).times(fraction(100 * million - @loss(raw), 100 * million))
-    total = total.plus(weight)
-    if not weight.top.is_zero() { dried.push((raw, weight)) }
-  }
-
+  weights = @dried_from(@top())
+  var dried = Raw.all.map(raw => (raw, weights[Int(raw)])).filter(pair => not pair.1.top.is_zero())
   dried.sort_with((a, b) => b.1.is_below(a.1))
-  dried.map(((raw, weight)) => (raw, weight.over(total)))
+  dried.map(((raw, weight)) => (raw, weight.over(sum_of(weights))))
 }
 
 fn Job.share_rounded_down(self, raw: Raw) -> Int {
+  if @empty_jar() is not none { return 0 }
   (_, share) = @shares().first_where(pair => pair.0 == raw) else return 0
   share.times(fraction(100 * million, 1)).floor()
 }
@@ -180,19 +223,17 @@ fn percentage(share: Fraction) -> Text {
 
 fn Job.allergens(self) -> Text {
   var allergens = Set<Text>()
-  for raw in Raw.all {
-    if raw.allergens.is_empty() or @part_of(@top(), raw).top.is_zero() { continue }
+  for raw in @recipes[@top()].lines.flat_map(line => @raws_in(@top(), line)) {
+    if raw.allergens.is_empty() { continue }
     for allergen in raw.allergens.split(',') { allergens.add(allergen) }
   }
 
   if allergens.is_empty() { "none declared" } else { allergens.keys().sorted().join(", ") }
 }
 
-// Returns none if the whole blend dries away.
-pub fn Job.label(self) -> Text? {
+// The job mustn't have an error.
+pub fn Job.label(self) -> Text {
   (shares, cutoff) = (@shares(), @cutoff_millionths())
-  if shares.is_empty() { return none }
-
   rows = shares
     .filter(((_, share)) => not share.is_below(fraction(cutoff, 100 * million)))
     .map(((raw, share)) => (raw.title, percentage(share)))
@@ -210,7 +251,28 @@ pub fn Job.label(self) -> Text? {
   "{text}\nAllergens: {@allergens()}\n"
 }
 
-// The error for a blend that dries away. The last recipe is the first on its sheet.
-pub fn Job.nothing_left(self) -> Text {
-  "{sheet_names[@recipes[@top()].sheet]}:1: nothing is left of \"mix {@top()}\" after drying\n"
+fn nothing_left(sheet: Sheet, line: Int, name: Str) -> Text {
+  "{sheet_names[sheet]}:{line}: nothing is left of \"{name}\" after drying\n"
+}
+
+// The error for the first dried line of which nothing is left.
+fn Job.empty_jar(self) -> Text? {
+  for sheet, lines in @sheets() {
+    for number, recipe in reverse @recipes {
+      heading = lines.find("blend mix {number}") else continue
+      for at, line in recipe.lines {
+        if @is_dried(number, line) and @dries_away(number, line) {
+          return nothing_left(Sheet(sheet), heading + at + 2, line.title(number))
+        }
+      }
+    }
+  }
+
+  none
+}
+
+// The last recipe is the first on its sheet.
+pub fn Job.error(self) -> Text? {
+  if @empty_jar() is some(error) { return error }
+  if @shares().is_empty() { nothing_left(@recipes[@top()].sheet, 1, "mix {@top()}") } else { none }
 }

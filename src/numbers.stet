@@ -2,6 +2,7 @@
 part proofs/numbers
 
 import big { Nat }
+import unicode
 
 const decimal_places = 6
 
@@ -72,6 +73,26 @@ pub fn parse_weight(number: Str, unit_name: Str) -> Nat? {
   unit = try Unit.from_name(unit_name)
   millionths = try parse_millionths(number)
   millionths.mul(Nat.from_u64(unit.milligrams))
+}
+
+// How much is wanted after drying. The number and the unit are as they were typed.
+pub data Target { number: Text, unit: Text, nanograms: Nat }
+
+const number_characters = ascii_set("0123456789.")
+
+// Reads a weight above 0, such as "2.5 kg" or "2.5kg".
+pub fn parse_target(text: Str) -> Target? {
+  (number, unit) = match unicode.words(text) {
+    [first, second] => (first, second)
+    [word] => {
+      end = word.skip(0, number_characters)
+      (word[..end], word[end..])
+    }
+    else => return none
+  }
+
+  nanograms = try parse_weight(number, unit)
+  if nanograms.is_zero() { none } else { Target { number, unit, nanograms } }
 }
 
 // Reads a percentage from "0%" to "100%". The sign is required, since a bare 0.5 could mean either

@@ -30,3 +30,13 @@ test "a percentage is printed without trailing zeros" {
   text = each("0%", "10%", "100%", "2.5%", "0.000001%")
   expect parse_percent(text).map(percent => percent_text(percent)) == text
 }
+
+test "a target's space is optional, and its number is kept as it was typed" {
+  expect parse_target(each("01.50kg", "01.50 kg", " 01.50\u{a0}\tkg "))
+    == Target { number: "01.50", unit: "kg", nanograms: Nat.from_u64(1_500_000_000_000) }
+}
+
+test "a target that's malformed or 0 is refused" {
+  expect parse_target(each("", "5", "kg", "5 k g", "5 0g", "5kg kg", "5KG", "5é", "5.kg")) is none
+  expect parse_target(each("-5g", "1,5kg", "1e3g", "0.1234567g", "0kg", "0.000 mg")) is none
+}

@@ -115,6 +115,28 @@ pub fn batch_size(book: Book, root: Size) -> Nat {
   size
 }
 
+// Returns what to weigh out for a batch of `root`. Each blend is split just once, after all the
+// blends that use it, however many ways lead to it.
+pub fn weigh_out(book: Book, root: Size) -> Weights {
+  require root < book.items.size
+  spec count = book.items.size
+  claim result.plain.size == count and result.dried.size == count
+  claim every at in 0..count {
+    result.plain[at].value() == weighed_out(book, root, at, false)
+      and result.dried[at].value() == weighed_out(book, root, at, true)
+  }
+
+  // Nothing is lost, to rounding or otherwise, and nothing is counted twice.
+  claim result.total() == batch_for(book, root, count)
+
+  var weights = only(book, root, batch_size(book, root))
+  for at, item in reverse book.items {
+    if item.contents is :blend(parts) { split(edit weights, at, parts) }
+  }
+
+  weights
+}
+
 // Returns a plain weight of one item, and nothing else.
 pub fn only(book: Book, item: Size, take weight: Nat) -> Weights {
   var plain = List.filled(book.items.size, Nat.zero())

@@ -50,6 +50,22 @@ A sheet is UTF-8 text, with ingredients and blends in any order.
   A dried line is a mistake if every ingredient in what it names has a loss of 100%.
 - A number has at most 6 decimals. Indentation, blank lines and the case of a name don't matter.
 
+## Batch sheets
+`--batch 5kg` prints, in place of the label, what to weigh out to have that much after drying:
+
+    Orchard tea
+
+    To make 5 kg after drying, weigh out:
+      Black tea  3054.99 g
+      Fruit mix  1527.50 g dried
+      Cinnamon    509.17 g
+
+    Allergens: SULPHITES
+
+Plain lines are expanded down to raw ingredients. A dried line comes from the jar, so it isn't. Rows
+are merged across branches, but an ingredient's plain and dried weights stay two rows. Each is then
+rounded up to 0.01 g, and nothing is left off, whatever the cutoff. The errors are the label's.
+
 ## Labels and errors
 A percentage is a share of the whole dried blend, including what's left off. It's rounded to the
 nearest 0.1%, with a half going up, so the list may not add up to 100%. The order and the cutoff go

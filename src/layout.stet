@@ -1,5 +1,7 @@
-// Lays a label out as text.
+// Lays a label or a batch sheet out as text.
+import big { Nat }
 import unicode
+import ./batch { Batch, Row }
 import ./label { Entry, Label, Tenths }
 import ./numbers
 
@@ -32,13 +34,12 @@ spec fn after_rows(label: Label, cutoff: [u8]) -> [u8] {
     ""
   }
 
-  allergens: [u8] = if label.allergens.is_empty() {
-    "none declared"
-  } else {
-    label.allergens.join(", ")
-  }
+  note + ending(label.allergens)
+}
 
-  note + "\nAllergens: " + allergens + "\n"
+spec fn ending(allergens: [Text]) -> [u8] {
+  listed: [u8] = if allergens.is_empty() { "none declared" } else { allergens.join(", ") }
+  "\nAllergens: " + listed + "\n"
 }
 
 // Whether a text says all that's on a label, in order, and nothing else. Only the widths of the
@@ -47,6 +48,42 @@ pub spec fn shows(text: [u8], label: Label, cutoff: [u8]) -> Bool {
   any middle: Text {
     are_rows_of(middle, label.entries)
       and text == before_rows(label) + middle + after_rows(label, cutoff)
+  }
+}
+
+// The first `count` rows of a batch sheet, with `gaps` spaces before their weights.
+spec fn weighings(all: [Row], gaps: [Size], count: Int) -> [u8] {
+  if not 0 < count <= min(all.size, gaps.size) { return [] }
+  row = all[count - 1]
+  grams = fixed_point_text(row.hundredths.value(), 2)
+  end: [u8] = if row.is_dried { " g dried\n" } else { " g\n" }
+  weighings(all, gaps, count - 1)
+    + ("  " + row.name + repeated_byte(' ', gaps[count - 1]) + grams + end)
+}
+
+spec fn are_weighings_of(text: [u8], all: [Row]) -> Bool {
+  any gaps: List<Size> {
+    gaps.size == all.size
+      and (every gap in gaps { gap >= 2 })
+      and text == weighings(all, gaps, all.size)
+  }
+}
+
+spec fn before_weighings(sheet: Batch) -> [u8] {
+  sheet.title
+    + "\n\nTo make "
+    + sheet.target.number
+    + " "
+    + sheet.target.unit
+    + " after drying, weigh out:\n"
+}
+
+// Whether a text says all that's on a batch sheet, in order, and nothing else. Only the widths of
+// the gaps are left open.
+pub spec fn shows_batch(text: [u8], sheet: Batch) -> Bool {
+  any middle: Text {
+    are_weighings_of(middle, sheet.rows)
+      and text == before_weighings(sheet) + middle + ending(sheet.allergens)
   }
 }
 
@@ -80,7 +117,10 @@ fn ingredient_lines(label: Label) -> Text {
 fn entry_rows(entries: [Entry]) -> Text {
   claim are_rows_of(result, entries)
 
-  gaps = gaps_to_align(entries)
+  gaps = gaps_to_align(
+    entries.map(entry => unicode.display_width(entry.name)),
+    entries.map(entry => share_text(entry.share).size),
+  )
   var text = ""
   for at, entry in entries {
     invariant text == rows(entries, gaps, at)
@@ -91,14 +131,46 @@ fn entry_rows(entries: [Entry]) -> Text {
   text
 }
 
-// Returns the spaces to put after each name, so that the names and the shares form two columns.
-fn gaps_to_align(entries: [Entry]) -> List<Size> {
-  claim result.size == entries.size and every gap in result { gap >= 2 }
+pub fn render_batch(sheet: Batch) -> Text {
+  claim shows_batch(result, sheet)
+  claim every allergen in sheet.allergens { declares(result, allergen) }
 
-  names = entries.map(entry => unicode.display_width(entry.name))
-  shares = entries.map(entry => share_text(entry.share).size)
-  width = (names.max() else 0) + 2 + (shares.max() else 0)
-  List.filled_by(entries.size, at => Size(width - names[at] - shares[at]))
+  heading = "To make {sheet.target.number} {sheet.target.unit} after drying, weigh out:"
+  "{sheet.title}\n\n{heading}\n{batch_rows(sheet.rows)}\n{allergen_line(sheet.allergens)}"
+}
+
+fn batch_rows(all: [Row]) -> Text {
+  claim are_weighings_of(result, all)
+
+  grams = all.map(row => grams_text(row.hundredths))
+  gaps =
+    gaps_to_align(all.map(row => unicode.display_width(row.name)), grams.map(text => text.size))
+  var text = ""
+  for at, row in all {
+    invariant text == weighings(all, gaps, at)
+
+    end = if row.is_dried { " g dried\n" } else { " g\n" }
+    text.add("  {row.name}{" ".repeat(gaps[at])}{grams[at]}{end}")
+  }
+
+  text
+}
+
+// Takes the widths of the names and of the numbers, and returns the spaces to put after each name
+// so that they form two columns.
+fn gaps_to_align(names: [Int], amounts: [Int]) -> List<Size> {
+  claim result.size == names.size and every gap in result { gap >= 2 }
+
+  width = (names.max() else 0) + 2 + (amounts.max() else 0)
+  List.filled_by(names.size, at => Size(width - names[at] - amounts[at]))
+}
+
+fn grams_text(hundredths: Nat) -> Text {
+  claim result == fixed_point_text(hundredths.value(), 2)
+
+  grams = hundredths.div_rem(Nat.from_u64(100)) else panic("100 isn't 0")
+  fraction = grams.remainder.to_u64() else panic("a remainder is below 100")
+  "{grams.quotient.decimal()}.{Int(fraction).zero_pad(2)}"
 }
 
 // Anything that's listed is there, so it's never shown as 0.0%.

@@ -28,3 +28,21 @@ test "a label says so if it has no allergens, and only mentions a cutoff that le
   expect render(label)
     == "Plain\n\nIngredients, by dried weight:\n  Tea  100.0%\n\nAllergens: none declared\n"
 }
+
+test "a batch sheet lines up its weights, however long they are" {
+  all: List<Row> = [
+    Row { item: 0, name: "Thé vert", is_dried: false, hundredths: Nat.from_u64(10).pow(22) },
+    Row { item: 1, name: "玄米", is_dried: true, hundredths: Nat.from_u64(5) },
+  ]
+  target = numbers.parse_target("02.0g") else panic("not a weight")
+  expect render_batch(Batch { title: "Gift", target, rows: all, allergens: ["MILK", "SOY"] }) == """
+    Gift
+
+    To make 02.0 g after drying, weigh out:
+      Thé vert  100000000000000000000.00 g
+      玄米                          0.05 g dried
+
+    Allergens: MILK, SOY
+
+    """
+}

@@ -1,15 +1,16 @@
-// tealabel BLEND SHEET... [--cutoff PERCENT]
+// tealabel BLEND SHEET... [--cutoff PERCENT] [--batch WEIGHT]
 part proofs/main
 
 import cli
 import io
 import system
+import ./batch
 import ./book
 import ./label
 import ./layout
 import ./naming
 import ./nesting
-import ./numbers { Percent }
+import ./numbers { Percent, Target }
 import ./sheet { Definition, Problem }
 
 // Prints the ingredient label of BLEND, from the recipes on the sheets.
@@ -17,31 +18,39 @@ data Options {
   blend: Text,
   sheets: Sheets,
   cutoff: Text = "0%",  // leave off ingredients below this share, such as 2%
+  batch: Text?,         // print what to weigh out to have this much after drying, such as 5kg
 }
 
 type Sheets = List<cli.File> where it.size > 0
 
 Options is cli.Cli {
-  blend as "BLEND", sheets as "SHEET", cutoff as "-c --cutoff PERCENT"
+  blend as "BLEND", sheets as "SHEET", cutoff as "-c --cutoff PERCENT", batch as "--batch WEIGHT"
 }
 
 type UnknownBlend {}
 
-fn compile(options: Options, cutoff: Percent) -> Text {
+fn compile(options: Options, cutoff: Percent, target: Target?) -> Text {
   claim if succeeds {
     io.read never failed and sheet.parse never failed and book.link never failed
   }
 
   claim if succeeds {
     any read_sheets(files) returned definitions {
-      files == options.sheets and result == label_text(definitions, options.blend, cutoff)
+      files == options.sheets
+        and if target is some(wanted) {
+          result == batch_text(definitions, options.blend, wanted)
+        } else {
+          result == label_text(definitions, options.blend, cutoff)
+        }
     }
   }
 
   // It gives up only if one of its steps does.
-  claim fails == (read_sheets failed _ or label_text failed _)
+  claim fails == (read_sheets failed _ or label_text failed _ or batch_text failed _)
 
-  label_text(read_sheets(options.sheets), options.blend, cutoff)
+  definitions = read_sheets(options.sheets)
+  if target is some(wanted) { return batch_text(definitions, options.blend, wanted) }
+  label_text(definitions, options.blend, cutoff)
 }
 
 // Returns the definitions from all the sheets, in order.
@@ -109,6 +118,38 @@ fn label_text(definitions: [Definition], blend: Str, cutoff: Percent) -> Text {
   layout.render(label.make(linked, root, cutoff))
 }
 
+fn batch_text(definitions: [Definition], blend: Str, target: Target) -> Text {
+  // The text is the batch sheet of the blend and the weight that were asked for, and each step's
+  // error is passed on as it is.
+  claim if book.link(definitions) fails problem { fails Problem(passed) and passed == problem }
+  claim if book.link(definitions) returns linked {
+    if linked.find(blend) is some(root) {
+      (if batch.make(linked, root, target) fails problem {
+        fails Problem(passed) and passed == problem
+      })
+        and if batch.make(linked, root, target) returns made {
+          succeeds and layout.shows_batch(result, made)
+        }
+    } else {
+      fails UnknownBlend
+    }
+  }
+
+  // However the sheets' names lead from the blend to an ingredient, its allergens are printed.
+  claim if succeeds {
+    every way: List<u32> {
+      every allergen in naming.allergens_reached(definitions, blend, way) {
+        layout.declares(result, allergen)
+      }
+    }
+  }
+
+  linked = book.link(definitions)
+  root = linked.find(blend) else fail UnknownBlend {}
+  proof allergens_are_found(linked, definitions, blend, root)
+  layout.render_batch(batch.make(linked, root, target))
+}
+
 fn report(exit_code: u8, message: Str) -> u8 {
   claim result == exit_code
   claim any io.report(_, line) returned _ { identical(line, system.unquoted_line(message)) }
@@ -124,34 +165,43 @@ spec fn is_reported(problem: Problem) -> Bool {
 }
 
 fn main() -> u8 {
-  // Nothing is printed but a finished label, and only if no step has failed.
+  // Nothing is printed but a finished label or batch sheet, and only if no step has failed.
   claim before io.write_stdout(printed) {
-    any compile(_, _) returned text { printed == text.bytes }
+    any compile(_, _, _) returned text { printed == text.bytes }
   }
 
-  // That label is the one that the command line asks for, and it's printed once, in full.
-  claim before compile(asked, asked_cutoff) {
+  // That's the one that the command line asks for, and it's printed once, in full.
+  claim before compile(asked, asked_cutoff, asked_target) {
     any cli.read<Options>(_, _, _, _, _) returned given {
-      asked == given and numbers.percent_in(given.cutoff) == asked_cutoff
+      asked == given
+        and numbers.percent_in(given.cutoff) == asked_cutoff
+        and if given.batch is some(weight) {
+          asked_target is not none and asked_target == numbers.parse_target(weight)
+        } else {
+          asked_target is none
+        }
     }
   }
 
   claim cli.read called
   claim after cli.read<Options>(_, _, _, _, _) returned given {
-    numbers.percent_in(given.cutoff) is none or compile called
+    numbers.percent_in(given.cutoff) is none
+      or (given.batch is some(weight) and numbers.parse_target(weight) is none and result == 2)
+      or compile called
   }
 
   claim io.write_stdout.calls.size <= 1
-  claim after compile(_, _) returned _ { io.write_stdout called }
-  claim every compile(_, _) returned _ { (result == 0) == (io.write_stdout never failed) }
+  claim after compile(_, _, _) returned _ { io.write_stdout called }
+  claim every compile(_, _, _) returned _ { (result == 0) == (io.write_stdout never failed) }
 
   // A mistake ends the run with an error that starts with its file and line.
   claim after sheet.parse(_, _) failed problem { result == 1 and is_reported(problem) }
   claim after book.link(_) failed problem { result == 1 and is_reported(problem) }
   claim after label.make(_, _, _) failed problem { result == 1 and is_reported(problem) }
+  claim after batch.make(_, _, _) failed problem { result == 1 and is_reported(problem) }
 
   // A run that has no label to print never looks like a success to a script.
-  claim after compile(_, _) failed _ { result != 0 }
+  claim after compile(_, _, _) failed _ { result != 0 }
 
   claim never uses Console except [io.write_stdout, cli.read, cli.report]  // cli prints --help.
 
@@ -159,7 +209,15 @@ fn main() -> u8 {
   cutoff = numbers.parse_percent(options.cutoff)
     else return report(2, "tealabel: expected a cutoff {numbers.percent_hint}")
 
-  text = compile(options, cutoff) catch failure {
+  var target: Target? = none
+  if options.batch is some(weight) {
+    target = numbers.parse_target(weight)
+    if target is none {
+      return report(2, "tealabel: expected a batch {numbers.target_hint}")
+    }
+  }
+
+  text = compile(options, cutoff, target) catch failure {
     return match failure {
       Problem(problem) => report(1, "{problem}")
       UnknownBlend(_) => report(1, "tealabel: no sheet defines \"{options.blend}\"")

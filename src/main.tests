@@ -144,6 +144,93 @@ test "a dried line needs a weight" with scenarios {
   expect_run(text, "A a.tea", CommandResult { exit_code: 1, stderr })
 }
 
+test "a batch sheet says what to weigh out" with scenarios {
+  stdout = """
+    Orchard tea
+
+    To make 5 kg after drying, weigh out:
+      Black tea  3054.99 g
+      Fruit mix  1527.50 g dried
+      Cinnamon    509.17 g
+
+    Allergens: SULPHITES
+
+    """
+  expect_run(orchard, "'Orchard tea' a.tea --batch 5kg", CommandResult { stdout })
+}
+
+test "a batch sheet merges its rows, and leaves nothing off whatever the cutoff" with scenarios {
+  punch = """
+    ingredient Tea
+    ingredient Apple
+      loss 80%
+    ingredient Rum
+      loss 100%
+    ingredient Vanilla
+      allergens milk
+    ingredient Mint
+      loss 50%
+
+    blend Herbs
+      1 g Mint
+
+    blend Base
+      dried 100 g Apple
+      200 g Apple
+      dried 100 g Herbs
+
+    blend Punch
+      200 g Base
+      dried 50 g apple
+      dried 50 g Herbs
+      100 g Tea
+      30 g Rum
+      1 mg Vanilla
+    """
+  stdout = """
+    Punch
+
+    To make 1.5 kg after drying, weigh out:
+      Apple    468.75 g
+      Apple    468.75 g dried
+      Herbs    468.75 g dried
+      Tea      468.75 g
+      Rum      140.63 g
+      Vanilla    0.01 g
+
+    Allergens: MILK
+
+    """
+  expect_run(punch, "Punch a.tea --batch '1.5 kg' --cutoff 10%", CommandResult { stdout })
+}
+
+test "a batch may be of a raw ingredient" with scenarios {
+  stdout = """
+    Apple
+
+    To make 250 g after drying, weigh out:
+      Apple  1666.67 g
+
+    Allergens: none declared
+
+    """
+  expect_run(orchard, "apple a.tea --batch 250g", CommandResult { stdout })
+}
+
+test "a batch that's malformed or 0 is a wrong option" with scenarios {
+  stderr = "tealabel: expected a batch of more than 0, such as 5kg: {numbers.weight_hint}\n"
+  arguments = "'Orchard tea' a.tea --batch {each("0kg", "5", "5oz", "-5kg", "''")}"
+  expect_run(orchard, arguments, CommandResult { exit_code: 2, stderr })
+}
+
+test "a batch sheet has the label's errors" with scenarios {
+  arguments = each("Mint pantry.tea", "Ginger blends.tea", "Ginger x", "Ginger pantry.tea -c 2")
+  with_tool(() => {
+    run = run_command("{arguments} --batch 1kg")
+    expect run.exit_code != 0 and run == run_command(arguments)
+  })
+}
+
 test "without a cutoff, everything is listed" with scenarios {
   with_tool(() => {
     label = run_command("'Holiday tea' pantry.tea blends.tea").stdout

@@ -8,6 +8,7 @@ const decimal_places = 6
 
 // These tell the blender what's accepted, as parts of error messages.
 pub const weight_hint = "a number with at most {decimal_places} decimals, then mg, g or kg"
+pub const target_hint = "of more than 0, such as 5kg: {weight_hint}"
 pub const percent_hint = "from 0% to 100%, with at most {decimal_places} decimals, such as 4.5%"
 
 // A Percent counts millionths of a percent, so this is 100%.

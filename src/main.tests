@@ -1,7 +1,7 @@
 // These tests run the real main on a simulated machine.
 import server/scenarios { CommandResult, run_command, write_file }
 import ./mistakes { Mistake }
-import ./model { Job }
+import ./model { Job, Order }
 
 const pantry: [u8] = embed "../examples/pantry.tea"
 const blends: [u8] = embed "../examples/blends.tea"
@@ -365,12 +365,12 @@ test "a damaged sheet gives a label or an error with its place, and never both" 
   })
 }
 
-fn run_job(job: Job, sheets: [List<Text>]) -> CommandResult {
+fn run_job(job: Job, sheets: [List<Text>], order: Order? = none) -> CommandResult {
   for number, lines in sheets {
     write_file(model.sheet_names[number], lines.join(if job.has_crlf { "\r\n" } else { "\n" }))
   }
 
-  run_command(job.arguments())
+  run_command("{job.arguments()} {order?.argument() else ""}")
 }
 
 test "a label matches the model's" (job: Job) with scenarios {
@@ -383,13 +383,24 @@ test "a label matches the model's" (job: Job) with scenarios {
   with_tool(() => { expect run_job(job, job.sheets()) == expected })
 }
 
+test "a batch sheet matches the model's" (job: Job, order: Order) with scenarios {
+  expected = if job.error() is some(stderr) {
+    CommandResult { exit_code: 1, stderr }
+  } else {
+    CommandResult { stdout: job.batch_sheet(order) }
+  }
+
+  with_tool(() => { expect run_job(job, job.sheets(), order) == expected })
+}
+
 test "a mistake in a drawn recipe gives its own error, at its own line, and no label" (
   job: Job,
   mistake: Mistake,
+  order: Order?,
 ) with scenarios {
   spoiled = mistakes.spoil(job, mistake)
   with_tool(() => {
-    run = run_job(job, spoiled.sheets)
+    run = run_job(job, spoiled.sheets, order)
     expect run.exit_code == 1 and run.stdout == ""
     expect spoiled.right_errors.has(run.stderr)
   })

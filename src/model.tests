@@ -1,6 +1,6 @@
 // A slow model of the whole command, which main.tests compares with the real one. It writes drawn
-// recipes out as sheets, and works out their label by following every way down, in plain fractions.
-// It calls none of the program's code.
+// recipes out as sheets, and works out their label or batch sheet by following every way down, in
+// plain fractions. It calls none of the program's code.
 import big { Nat }
 
 data Fraction { top: Nat, bottom: Nat }
@@ -81,13 +81,15 @@ type Amount = grams(Grams) | fine(Millionths)
 // first blend has none, and uses `raw`.
 data Line { amount: Amount, unit: Unit, raw: Raw, inner: u8?, wants_dried: Bool }
 
-// The number that's written before the line's unit, in millionths.
-fn Line.number(self) -> Int {
-  match @amount {
-    :grams(grams) => grams * 1_000 * million / @unit.milligrams
+// The number that's written before a unit, in millionths.
+fn Amount.number(self, unit: Unit) -> Int {
+  match self {
+    :grams(grams) => grams * 1_000 * million / unit.milligrams
     :fine(millionths) => millionths
   }
 }
+
+fn Line.number(self) -> Int { @amount.number(@unit) }
 
 fn Line.weight(self) -> Int { @number() * @unit.milligrams }
 
@@ -246,6 +248,66 @@ pub fn Job.label(self) -> Text {
 
   if rows.size < shares.size {
     text.add("Ingredients below {decimal_text(cutoff)}% are not listed.\n")
+  }
+
+  "{text}\nAllergens: {@allergens()}\n"
+}
+
+// The weight that `--batch` asks for.
+pub data Order { amount: Amount, unit: Unit, is_spaced: Bool }
+
+fn Order.number_text(self) -> Text { decimal_text(@amount.number(@unit)) }
+
+pub fn Order.argument(self) -> Text {
+  "--batch '{@number_text()}{if @is_spaced { " " } else { "" }}{@unit.name}'"
+}
+
+data Weighing { name: Text, is_dried: Bool, nanograms: Fraction }
+
+// Adds what it takes to make some nanograms of a blend, as its lines are written.
+fn Job.weigh(self, edit rows: List<Weighing>, number: Int, whole: Fraction) {
+  lines = @recipes[number].lines
+  for line in lines {
+    nanograms = whole.times(fraction(line.weight(), lines.sum(other => other.weight())))
+    (name, is_dried) = (line.title(number), @is_dried(number, line))
+    if not is_dried and line.blend(number) is some(inner) {
+      @weigh(edit rows, inner, nanograms)
+    } else if rows.find_where(row => row.name == name and row.is_dried == is_dried) is some(at) {
+      rows[at].nanograms = rows[at].nanograms.plus(nanograms)
+    } else {
+      rows.push(Weighing { name, is_dried, nanograms })
+    }
+  }
+}
+
+fn Weighing.comes_before(self, other: Weighing) -> Bool {
+  if other.nanograms.is_below(@nanograms) { return true }
+  if @nanograms.is_below(other.nanograms) { return false }
+  (@name.lower_ascii(), @is_dried) < (other.name.lower_ascii(), other.is_dried)
+}
+
+fn Weighing.grams_rounded_up(self) -> Text {
+  hundredths = @nanograms.over(fraction(10 * million, 1))
+  var whole = quotient(hundredths.top, hundredths.bottom)
+  if whole.mul(hundredths.bottom) != hundredths.top { whole = whole.add(Nat.from_u64(1)) }
+  digits = whole.decimal().pad_start(3, '0')
+  "{digits[..digits.size - 2]}.{digits[digits.size - 2..]}"
+}
+
+// The job mustn't have an error. How much the blend loses comes from the weights on its label.
+pub fn Job.batch_sheet(self, order: Order) -> Text {
+  wanted = fraction(order.amount.number(order.unit) * order.unit.milligrams, 1)
+  var rows = List<Weighing>()
+  @weigh(edit rows, @top(), wanted.over(sum_of(@dried_from(@top()))))
+  rows.sort_with((a, b) => a.comes_before(b))
+
+  name_width = rows.map(row => row.name.size).max() else 0
+  grams_width = rows.map(row => row.grams_rounded_up().size).max() else 0
+  amount = "{order.number_text()} {order.unit.name}"
+  var text = "mix {@top()}\n\nTo make {amount} after drying, weigh out:\n"
+  for row in rows {
+    text.add("  {row.name.pad_end(name_width)}  {row.grams_rounded_up().pad_start(grams_width)} g")
+    text.add(if row.is_dried { " dried\n" } else { "\n" })
   }
 
   "{text}\nAllergens: {@allergens()}\n"

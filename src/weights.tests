@@ -1,4 +1,5 @@
 import ./helpers { book_with_top }
+import ./model { Job }
 
 // Returns the dried weights in the blend Top in lowest terms, as in "A=2 B=1".
 fn proportions(text: Str) -> Text {
@@ -61,4 +62,19 @@ test "a plain line scales a blend by the sum of its lines as written" {
 test "a blend may be weighed both ways" {
   expect proportions("{pantry}blend Top\n4 g X\ndried 3 g X\n1 g A\nblend X\n1 g B\n1 g Wet")
     == "A=1 B=4 Wet=2"
+}
+
+test "what's weighed out dries to the label's proportions, exactly" (job: Job) {
+  if job.error() is not none { return }
+  sheets = job.sheets().flat_map(lines => lines).join("\n")
+  text = "{sheets}\nblend Top\n1 g mix {job.recipes.size - 1}\n"
+  (book, top) = book_with_top(text)
+  weighed = weigh_out(book, top)
+  var mixed = "{sheets}\nblend Top\n"
+  for at, item in book.items {
+    if not weighed.plain[at].is_zero() { mixed.add("{weighed.plain[at]} g {item.name}\n") }
+    if not weighed.dried[at].is_zero() { mixed.add("dried {weighed.dried[at]} g {item.name}\n") }
+  }
+
+  expect proportions(mixed) == proportions(text)
 }

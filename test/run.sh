@@ -41,6 +41,37 @@ awk 'BEGIN {
 awk 'BEGIN { for (i = 100000; i >= 1; i--) print "I" i }' > expected
 awk '/^  / { print $1 }' out | cmp - expected
 
+# The same, each weighed after drying, as a batch sheet.
+sed 's/^[0-9]/dried &/' wide.tea > dried.tea
+"$PROGRAM" Wide dried.tea --batch 5kg > out
+awk '/ g dried$/ { print $1 }' out | cmp - expected
+
+# 200 levels, each weighed both ways, get a second of CPU time. awk works out the label from the
+# bottom up, in floats.
+awk 'BEGIN {
+  print "ingredient Tea\nloss 3%\ningredient Apple\nloss 85%\ningredient L200\nallergens sesame"
+  for (i = 199; i >= 0; i--) {
+    plain = 9000.5 + 7 * i; dried = 301 + i; total = 3 + 11 + plain + dried
+    printf "blend L%d\n3 g Tea\n11 g Apple\n", i
+    printf "%.1f g L%d\ndried %d g L%d\n", plain, i + 1, dried, i + 1
+    if (i == 199) last = 1
+    scale = (plain + dried / (last + tea + apple)) / total
+    last *= scale
+    tea = tea * scale + 3 * 0.97 / total
+    apple = apple * scale + 11 * 0.15 / total
+  }
+  percent = 100 / (last + tea + apple)
+  printf "L200 %.1f%%\nTea %.1f%%\nApple %.1f%%\n", last * percent, tea * percent,
+    apple * percent > "expected"
+}' > both.tea
+(ulimit -t 1; "$PROGRAM" L0 both.tea > out)
+awk '/^  / { print $1, $2 }' out | diff - expected
+grep -qx 'Allergens: SESAME' out
+(ulimit -t 1; "$PROGRAM" L0 both.tea --batch 5kg > out)
+test "$(grep -c ' g dried$' out)" = 200
+test "$(grep -c ' g$' out)" = 3
+grep -qx 'Allergens: SESAME' out
+
 # A label that can't be written is an error.
 if [ -w /dev/full ]; then
   code=0

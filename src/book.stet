@@ -77,11 +77,9 @@ pub fn link(definitions: [Definition]) -> Book {
 
   // A dried line of which nothing is left is reported only if there's no other fault.
   claim if fails problem {
-    if naming.has_no_fault(definitions) {
-      naming.is_first_empty_jar(definitions, problem.place)
-    } else {
-      naming.is_at_fault(definitions, problem.place)
-    }
+    naming.is_at_fault(definitions, problem.place)
+      or (naming.has_no_fault(definitions)
+        and naming.is_first_empty_jar(definitions, problem.place))
   }
 
   numbers = number_names(definitions)
@@ -112,10 +110,19 @@ pub fn link(definitions: [Definition]) -> Book {
 
 // Goes by the order of the sheets, and not of the book, so that the first such line is reported.
 fn refuse_empty_jars(book: Book, definitions: [Definition], positions: [Size]) {
+  proved require is_linked_from(book.items, definitions), are_at(book.items, definitions, positions)
+  claim succeeds == not naming.has_empty_jar(definitions, definitions.size)
+  claim if fails problem { naming.is_first_empty_jar(definitions, problem.place) }
+
   is_gone = nesting.drying_away(book)
   for number, definition in definitions {
+    invariant not naming.has_empty_jar(definitions, number)
+
     :blend(portions) = definition.body else continue
     for line, part in book.items[positions[number]].parts() {
+      invariant every earlier in 0..line { not naming.is_empty_jar(definitions, portions[earlier]) }
+
+      proof dries_alike(book, definitions, part.item, portions[line].name, definitions.size)
       if part.is_dried and is_gone[part.item] {
         fail nothing_left(book.items[part.item], portions[line].place)
       }

@@ -1,10 +1,13 @@
 // Works out what's in the jars. A jar is a blend that a dried line names. It's opened by finding
 // the weight of that blend which would dry to the line's weight, and splitting that like any other.
+part proofs/jars
+
 import big { Nat }
 import ./book { Book, Part }
-import ./nesting
+import ./divisors { divides }
+import ./nesting { is_in }
 import ./numbers { hundred_percent }
-import ./weights { Weights, batch_for, called_for, total_of, weighed_out }
+import ./weights { Weights, batch_for, called_for, demand, is_ingredient, total_of, weighed_out }
 
 // How much of an item there is, plain or dried, in all that's weighed out and all that's in the
 // jars.
@@ -24,6 +27,7 @@ pub spec fn from_jars(
   is_dried: Bool,
   start: Int,
 ) -> Int {
+  claim batches < 0 or result >= 0
   decreases book.items.size - start
 
   if not 0 <= start < book.items.size { return 0 }
@@ -38,6 +42,8 @@ pub spec fn from_jars(
 
 // How much of an item, as its lines are written, dries to `weight`.
 pub spec fn before_drying(book: Book, root: Int, item: Int, weight: Int) -> Int {
+  claim weight < 0 or result >= 0
+
   sample = sample_for(book, root)
   left = left_of(book, item, sample)
   if left <= 0 { 0 } else { weight * sample / left }
@@ -50,7 +56,8 @@ pub spec fn sample_for(book: Book, root: Int) -> Int {
 
 // What's left of `sample` of an item after drying. A dried line loses nothing.
 pub spec fn left_of(book: Book, item: Int, sample: Int) -> Int {
-  decreases item
+  claim sample < 0 or result >= 0
+  decreases (item, 1, 0)
 
   if not 0 <= item < book.items.size { return 0 }
   if book.items[item].contents is :ingredient(raw) {
@@ -59,9 +66,18 @@ pub spec fn left_of(book: Book, item: Int, sample: Int) -> Int {
 
   parts = book.items[item].parts()
   if total_of(parts) <= 0 { return 0 }
-  parts.sum(part => {
-    part.amount.value() * if part.is_dried { sample } else { left_of(book, part.item, sample) }
-  }) / total_of(parts)
+  left_of_lines(book, item, sample, parts.size) / total_of(parts)
+}
+
+// What's left of a blend's first `count` lines, if each calls for its amount of samples.
+pub spec fn left_of_lines(book: Book, blend: Int, sample: Int, count: Int) -> Int {
+  claim sample < 0 or result >= 0
+  decreases (blend, 0, count)
+
+  if not (0 <= blend < book.items.size and 0 < count <= book.items[blend].parts().size) { return 0 }
+  part = book.items[blend].parts()[count - 1]
+  left = if part.is_dried { sample } else { left_of(book, part.item, sample) }
+  left_of_lines(book, blend, sample, count - 1) + part.amount.value() * left
 }
 
 // The code chooses how many batches to work with, which changes no proportion.
@@ -74,7 +90,7 @@ pub spec fn batches_for(book: Book, root: Int) -> Int {
 }
 
 // `before` of a blend dries to `after`.
-data Yield { before: Nat, after: Nat }
+data Yield { before: Nat, after: Nat } where not after.is_zero()
 
 data Plan {
   yields: List<Yield?>,  // for each item that's a jar
@@ -86,11 +102,36 @@ data Plan {
 pub fn raw_weights(book: Book, root: Size) -> Weights {
   require root < book.items.size
 
+  spec count = book.items.size
+  claim result.fits(book) and batches_for(book, root) > 0
+  claim every at in 0..count {
+    result.of(at, false)
+        == (if is_ingredient(book, at) { opened_weight(book, root, at, false) } else { 0 })
+      and result.of(at, true)
+        == if is_ingredient(book, at) { opened_weight(book, root, at, true) } else { 0 }
+  }
+
   plan = plan_for(book, root)
+  spec batches = plan.batches.value()
+  prove batches == batches_for(book, root)
   var raw = weights.only(book, root, weights.batch_size(book, root).mul(plan.batches))
   for at, item in reverse book.items {
-    if plan.yields[at] is some(jar) { open(edit raw, at, jar) }
-    if item.contents is :blend(parts) { weights.split(edit raw, at, parts) }
+    invariant raw.fits(book)
+    invariant is_opened_from(book, root, batches, raw, false, at)
+    invariant is_opened_from(book, root, batches, raw, true, at)
+
+    spec before = raw
+    if item.contents is :blend(parts) {
+      proof blend_opens(book, root, plan, at)
+      if plan.yields[at] is some(jar) { open(edit raw, at, jar) }
+      prove raw.of(at, false) == whole_of(book, root, batches, true, at) and raw.of(at, true) == 0
+      weights.split(edit raw, at, parts)
+      proof after_blend(book, root, batches, before, raw, false, at)
+      proof after_blend(book, root, batches, before, raw, true, at)
+    } else {
+      proof after_ingredient(book, root, batches, raw, false, at)
+      proof after_ingredient(book, root, batches, raw, true, at)
+    }
   }
 
   raw
@@ -98,6 +139,15 @@ pub fn raw_weights(book: Book, root: Size) -> Weights {
 
 // Swaps a blend's dried weight for the plain weight that would dry to it.
 fn open(edit raw: Weights, blend: Size, jar: Yield) {
+  spec had = old raw
+  claim raw.plain.size == had.plain.size and raw.dried.size == had.dried.size
+  claim raw.of(blend, true) == 0
+    and raw.of(blend, false)
+      == had.of(blend, false) + had.of(blend, true) / jar.after.value() * jar.before.value()
+  claim every at in 0..raw.plain.size {
+    at == blend or (raw.of(at, false) == had.of(at, false) and raw.of(at, true) == had.of(at, true))
+  }
+
   division = raw.dried[blend].div_rem(jar.after) else panic("something is left of a jar")
   raw.plain[blend] = raw.plain[blend].add(division.quotient.mul(jar.before))
   raw.dried[blend] = Nat.zero()
@@ -105,19 +155,30 @@ fn open(edit raw: Weights, blend: Size, jar: Yield) {
 
 fn plan_for(book: Book, root: Size) -> Plan {
   require root < book.items.size
+  claim is_plan(book, root, result)
 
   is_used = nesting.used_items(book, root)
-  is_jar = find_jars(book, is_used)
+  is_jar = find_jars(book, root, is_used)
   var plan = Plan { yields: List<Yield?>.filled(book.items.size, none), batches: Nat.from_u64(1) }
+  proof no_jars(plan.yields, book.items.size)
   if not is_jar.has(true) { return plan }
 
   batch = weights.batch_size(book, root)
   sample = batch.mul(Nat.from_u64(hundred_percent))
-  for at, left in dry_samples(book, is_used, batch, sample) {
+  left = dry_samples(book, is_used, batch, sample)
+  for at in 0..book.items.size {
+    invariant plan.yields.size == book.items.size
+    invariant every n in 0..at { suits(book, root, n, plan.yields[n]) }
+    invariant every n in at..book.items.size { plan.yields[n] is none }
+    invariant plan.batches.value() == product_of(plan.yields, at)
+
+    spec before = plan.yields
     if is_jar[at] {
-      jar = in_lowest_terms(sample, left)
+      jar = in_lowest_terms(sample, left[at])
       plan.batches = plan.batches.mul(jar.after)
       plan.yields[at] = jar
+      proof weights.called_for_is_in(book, root, at, true)
+      proof same_product(before, plan.yields, at)
     }
   }
 
@@ -125,11 +186,32 @@ fn plan_for(book: Book, root: Size) -> Plan {
 }
 
 // A dried ingredient needs no opening, so it isn't a jar.
-fn find_jars(book: Book, is_used: [Bool]) -> List<Bool> {
+fn find_jars(book: Book, _root: Size, is_used: [Bool]) -> List<Bool> {
+  proved require is_used.size == book.items.size
+  proved require every at in 0..is_used.size { is_used[at] == is_in(book, at, _root) }
+  claim result.size == book.items.size
+  claim every at in 0..result.size { result[at] == is_a_jar(book, _root, at) }
+
   var is_jar = List.filled(book.items.size, false)
   for at, item in book.items {
+    invariant is_jar.size == book.items.size
+    invariant every n in 0..is_jar.size {
+      is_jar[n]
+        == (not is_ingredient(book, n) and any outer in 0..at {
+          is_used[outer] and weights.has_part(book.items[outer].parts(), n, true)
+        })
+    }
+
     if not is_used[at] { continue }
-    for part in item.parts() {
+    spec before = is_jar
+    for done, part in item.parts() {
+      invariant is_jar.size == book.items.size
+      invariant every n in 0..is_jar.size {
+        is_jar[n]
+          == (before[n]
+            or (not is_ingredient(book, n) and weights.has_part(item.parts()[..done], n, true)))
+      }
+
       if part.is_dried and book.items[part.item].contents is :blend(_) { is_jar[part.item] = true }
     }
   }
@@ -139,21 +221,45 @@ fn find_jars(book: Book, is_used: [Bool]) -> List<Bool> {
 
 // Returns what's left of a sample of each item that's used. A sample is 100,000,000 batches.
 fn dry_samples(book: Book, is_used: [Bool], batch: Nat, sample: Nat) -> List<Nat> {
+  proved require nesting.has_parts_marked(book, is_used, 0)
+  proved require sample.value() == batch.value() * hundred_percent
+  claim result.size == book.items.size
+  claim every at, weight in result {
+    if is_used[at] { weight.value() == left_of(book, at, sample.value()) }
+  }
+
   var left = List.filled(book.items.size, Nat.zero())
   for at, item in book.items {
+    invariant left.size == book.items.size
+    invariant every n in 0..at {
+      if is_used[n] { left[n].value() == left_of(book, n, sample.value()) }
+    }
+
     if not is_used[at] { continue }
     left[at] = match item.contents {
       :ingredient(raw) => batch.mul(Nat.from_u64(u64(hundred_percent - raw.loss)))
-      :blend(parts) => dry_blend(parts, left, sample)
+      :blend(_) => dry_blend(book, at, left, sample)
     }
   }
 
   left
 }
 
-fn dry_blend(parts: [Part], left: [Nat], sample: Nat) -> Nat {
+fn dry_blend(book: Book, blend: Size, left: [Nat], sample: Nat) -> Nat {
+  proved require blend < book.items.size,
+    left.size == book.items.size,
+    not is_ingredient(book, blend)
+  proved require every part in book.items[blend].parts() {
+    left[part.item].value() == left_of(book, part.item, sample.value())
+  }
+
+  claim result.value() == left_of(book, blend, sample.value())
+
+  parts = book.items[blend].parts()
   var sum = Nat.zero()
-  for part in parts {
+  for done, part in parts {
+    invariant sum.value() == left_of_lines(book, blend, sample.value(), done)
+
     sum = sum.add(part.amount.mul(if part.is_dried { sample } else { left[part.item] }))
   }
 
@@ -163,12 +269,16 @@ fn dry_blend(parts: [Part], left: [Nat], sample: Nat) -> Nat {
 
 // Every jar's yield is a factor of every weight, so it pays to keep each as small as it can be.
 fn in_lowest_terms(before: Nat, after: Nat) -> Yield {
+  claim result.before.value() * after.value() == result.after.value() * before.value()
+
   common = before.gcd(after)
   Yield { before: without_factor(before, common), after: without_factor(after, common) }
 }
 
 // The library doesn't prove its greatest common divisor, so this checks that it divides.
 fn without_factor(number: Nat, factor: Nat) -> Nat {
+  claim result.value() * factor.value() == number.value()
+
   division = number.div_rem(factor) else panic("a sample has some weight")
   if not division.remainder.is_zero() { panic("a common divisor divides both numbers") }
   division.quotient

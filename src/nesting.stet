@@ -45,7 +45,7 @@ pub fn drying_away(book: Book) -> List<Bool> {
 // Returns a flag for each item of the book, which is set for `root` and for all that's in it.
 pub fn used_items(book: Book, root: Size) -> List<Bool> {
   require root < book.items.size
-  claim result.size == book.items.size
+  claim result.size == book.items.size and has_parts_marked(book, result, 0)
   claim every at in 0..result.size { result[at] == is_in(book, at, root) }
 
   var is_used = List.filled(book.items.size, false)
@@ -106,7 +106,7 @@ pub fn allergens(book: Book, root: Size) -> List<Text> {
 }
 
 // Whether each marked item, from `start` on, has all its parts marked.
-spec fn has_parts_marked(book: Book, is_used: [Bool], start: Int) -> Bool {
+pub spec fn has_parts_marked(book: Book, is_used: [Bool], start: Int) -> Bool {
   is_used.size == book.items.size and every at, item in book.items {
     if at >= start and is_used[at] {
       every part in item.parts() { is_used[part.item] }

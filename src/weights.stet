@@ -2,6 +2,8 @@
 //
 // Nothing is rounded. The weights are those of an imaginary batch that's large enough to split into
 // whole numbers all the way down, so they only have meaning in proportion to each other.
+part proofs/weights
+
 import big { Nat }
 import ./book { Book, Part }
 import ./jars
@@ -14,15 +16,33 @@ pub data Weights { plain: List<Nat>, dried: List<Nat> }
 
 // What an item weighs in the finished blend: its plain weight less its loss, and all its dried one.
 pub spec fn dried_weight(book: Book, root: Int, item: Int) -> Int {
-  :ingredient(raw) = book.items.get(item)?.contents else return 0
-  jars.opened_weight(book, root, item, false) * (hundred_percent - raw.loss)
-    + jars.opened_weight(book, root, item, true) * hundred_percent
+  if not is_ingredient(book, item) { return 0 }
+  plain = jars.opened_weight(book, root, item, false)
+  once_dry(book, item, plain, jars.opened_weight(book, root, item, true))
+}
+
+// What all that's weighed out for a batch of `root` comes to after drying.
+pub spec fn dried_batch(book: Book, root: Int) -> Int {
+  range_list(0, book.items.size).sum(item => {
+    once_dry(book, item, weighed_out(book, root, item, false), weighed_out(book, root, item, true))
+  })
+}
+
+// A plain weight loses its ingredient's loss, and a dried one loses nothing. The result is counted
+// 100,000,000 times over, so that it's whole.
+pub spec fn once_dry(book: Book, item: Int, plain: Int, dried: Int) -> Int {
+  :ingredient(raw) = book.items.get(item)?.contents else return dried * hundred_percent
+  plain * (hundred_percent - raw.loss) + dried * hundred_percent
+}
+
+pub spec fn is_ingredient(book: Book, item: Int) -> Bool {
+  book.items.get(item)?.contents is some(:ingredient(_))
 }
 
 // How much of an item is weighed out for a batch of `root`. A blend on a plain line isn't, since
 // its own lines are. Only the blends after an item in the book can call for it.
 pub spec fn weighed_out(book: Book, root: Int, item: Int, is_dried: Bool) -> Int {
-  if is_dried or book.items.get(item)?.contents is some(:ingredient(_)) {
+  if is_dried or is_ingredient(book, item) {
     demand(book, root, item, is_dried, item + 1)
   } else {
     0
@@ -32,6 +52,7 @@ pub spec fn weighed_out(book: Book, root: Int, item: Int, is_dried: Bool) -> Int
 // The sum of what each blend from `start` on calls for of an item, on its dried lines or on its
 // plain ones. The root is the whole batch, and only plain lines are followed.
 pub spec fn demand(book: Book, root: Int, item: Int, is_dried: Bool, start: Int) -> Int {
+  claim result >= 0
   decreases book.items.size - start
 
   if not 0 <= start < book.items.size {
@@ -45,6 +66,8 @@ pub spec fn demand(book: Book, root: Int, item: Int, is_dried: Bool, start: Int)
 
 // How much of an item it takes to make `weight` of a blend that has these parts.
 pub spec fn called_for(parts: [Part], weight: Int, item: Int, is_dried: Bool) -> Int {
+  claim weight < 0 or result >= 0
+
   if total_of(parts) <= 0 { return 0 }
   weight / total_of(parts) * amount_of(parts, item, is_dried)
 }
@@ -52,6 +75,8 @@ pub spec fn called_for(parts: [Part], weight: Int, item: Int, is_dried: Bool) ->
 pub spec fn total_of(parts: [Part]) -> Int { parts.sum(part => part.amount.value()) }
 
 pub spec fn amount_of(parts: [Part], item: Int, is_dried: Bool) -> Int {
+  claim result >= 0
+
   parts.sum(part => {
     if part.item == item and part.is_dried == is_dried { part.amount.value() } else { 0 }
   })
@@ -66,6 +91,14 @@ pub spec fn batch_for(book: Book, root: Int, end: Int) -> Int {
   batch_for(book, root, end - 1) * if is_in(book, end - 1, root) and total > 0 { total } else { 1 }
 }
 
+pub spec fn Weights.of(self, item: Int, is_dried: Bool) -> Int {
+  (if is_dried { @dried.get(item) } else { @plain.get(item) })?.value() else 0
+}
+
+pub spec fn Weights.fits(self, book: Book) -> Bool {
+  @plain.size == book.items.size and @dried.size == book.items.size
+}
+
 pub spec fn Weights.total(self) -> Int {
   @plain.sum(weight => weight.value()) + @dried.sum(weight => weight.value())
 }
@@ -78,15 +111,42 @@ pub fn dried_weights(book: Book, root: Size) -> List<Nat> {
   claim every at, weight in result { weight.value() == dried_weight(book, root, at) }
   claim every at in 0..result.size { is_in(book, at, root) or dried_weight(book, root, at) == 0 }
 
+  // Opening the jars loses no dried weight and adds none, to rounding or otherwise.
+  spec batches = jars.batches_for(book, root)
+  claim batches > 0 and result.sum(weight => weight.value()) == batches * dried_batch(book, root)
+
   // Drying comes after all the mixing, so that no loss can be applied twice.
-  after_drying(book, jars.raw_weights(book, root))
+  finished = after_drying(book, jars.raw_weights(book, root))
+  proof jars.unused_weigh_nothing(book, root)
+  proof jars.label_dries_exactly(book, root)
+  proof jars.sheet_dries_exactly(book, root)
+  prove every at, weight in finished { weight.value() == dried_weight(book, root, at) }
+  prove finished.sum(weight => weight.value())
+    == range_list(0, book.items.size).sum(item => dried_weight(book, root, item))
+  finished
 }
 
-// Returns what each item weighs once it's dry, 100,000,000 times over. No blend may have a plain
-// weight.
+// Returns what each item weighs once it's dry, 100,000,000 times over.
 pub fn after_drying(book: Book, take weights: Weights) -> List<Nat> {
+  spec given = old weights
+  proved require weights.fits(book)
+  proved require every at in 0..book.items.size {
+    is_ingredient(book, at) or weights.of(at, false) == 0
+  }
+
+  claim result.size == book.items.size
+  claim every at, weight in result {
+    weight.value() == once_dry(book, at, given.of(at, false), given.of(at, true))
+  }
+
   var finished = take weights.plain
   for at, item in book.items {
+    invariant finished.size == book.items.size
+    invariant every n in at..finished.size { finished[n].value() == given.of(n, false) }
+    invariant every n in 0..at {
+      finished[n].value() == once_dry(book, n, given.of(n, false), given.of(n, true))
+    }
+
     if item.contents is :ingredient(ingredient) {
       finished[at] = finished[at].mul(Nat.from_u64(u64(hundred_percent - ingredient.loss)))
     }
@@ -120,10 +180,10 @@ pub fn batch_size(book: Book, root: Size) -> Nat {
 pub fn weigh_out(book: Book, root: Size) -> Weights {
   require root < book.items.size
   spec count = book.items.size
-  claim result.plain.size == count and result.dried.size == count
+  claim result.fits(book)
   claim every at in 0..count {
-    result.plain[at].value() == weighed_out(book, root, at, false)
-      and result.dried[at].value() == weighed_out(book, root, at, true)
+    result.of(at, false) == weighed_out(book, root, at, false)
+      and result.of(at, true) == weighed_out(book, root, at, true)
   }
 
   // Nothing is lost, to rounding or otherwise, and nothing is counted twice.
@@ -131,7 +191,18 @@ pub fn weigh_out(book: Book, root: Size) -> Weights {
 
   var weights = only(book, root, batch_size(book, root))
   for at, item in reverse book.items {
-    if item.contents is :blend(parts) { split(edit weights, at, parts) }
+    invariant weights.fits(book)
+    invariant is_split_from(book, root, weights, false, at)
+    invariant is_split_from(book, root, weights, true, at)
+    invariant weights.total() == batch_for(book, root, count)
+
+    spec before = weights
+    if item.contents is :blend(parts) {
+      split(edit weights, at, parts)
+      proof after_blend(book, root, before, weights, false, at)
+      proof after_blend(book, root, before, weights, true, at)
+      proof blend_splits(book, root, at)
+    }
   }
 
   weights
@@ -139,6 +210,12 @@ pub fn weigh_out(book: Book, root: Size) -> Weights {
 
 // Returns a plain weight of one item, and nothing else.
 pub fn only(book: Book, item: Size, take weight: Nat) -> Weights {
+  claim result.fits(book) and result.total() == (old weight).value()
+  claim every at in 0..book.items.size {
+    result.of(at, true) == 0
+      and result.of(at, false) == if at == item { (old weight).value() } else { 0 }
+  }
+
   var plain = List.filled(book.items.size, Nat.zero())
   plain[item] = weight
   Weights { plain, dried: List.filled(book.items.size, Nat.zero()) }
@@ -148,16 +225,16 @@ pub fn only(book: Book, item: Size, take weight: Nat) -> Weights {
 pub fn split(edit weights: Weights, blend: Size, parts: [Part]) {
   require blend < weights.plain.size, weights.dried.size == weights.plain.size
   require every part in parts { part.item < blend }
-  spec whole = (old weights).plain[blend].value()
+  spec whole = (old weights).of(blend, false)
   claim weights.plain.size == old weights.plain.size and weights.dried.size == weights.plain.size
-  claim weights.plain[blend].value() == 0
-  claim every at, weight in weights.plain {
+  claim weights.of(blend, false) == 0
+  claim every at in 0..weights.plain.size {
     at == blend
-      or weight.value() == (old weights).plain[at].value() + called_for(parts, whole, at, false)
+      or weights.of(at, false) == (old weights).of(at, false) + called_for(parts, whole, at, false)
   }
 
-  claim every at, weight in weights.dried {
-    weight.value() == (old weights).dried[at].value() + called_for(parts, whole, at, true)
+  claim every at in 0..weights.plain.size {
+    weights.of(at, true) == (old weights).of(at, true) + called_for(parts, whole, at, true)
   }
 
   claim total_of(parts) > 0 and weights.total() == (old weights).total() - whole % total_of(parts)
@@ -166,11 +243,31 @@ pub fn split(edit weights: Weights, blend: Size, parts: [Part]) {
   weights.plain[blend] = Nat.zero()
   add_parts(edit weights.plain, parts, division.quotient, is_dried: false)
   add_parts(edit weights.dried, parts, division.quotient, is_dried: true)
+  proof not_a_part(parts, blend, false)
+  proof sides_add_up(parts)
 }
 
 // Adds a multiple of the dried parts, or of the plain ones, to their items' weights.
 fn add_parts(edit weights: List<Nat>, parts: [Part], times: Nat, is_dried: Bool) {
-  for part in parts {
+  claim weights.size == old weights.size
+  claim every at, weight in weights {
+    weight.value() == (old weights)[at].value() + times.value() * amount_of(parts, at, is_dried)
+  }
+
+  claim weights.sum(weight => weight.value())
+    == (old weights).sum(weight => weight.value()) + times.value() * side_total(parts, is_dried)
+
+  spec start = weights
+  for done, part in parts {
+    invariant weights.size == start.size
+    invariant every at in 0..weights.size {
+      weights[at].value()
+        == start[at].value() + times.value() * amount_of(parts[..done], at, is_dried)
+    }
+
+    invariant weights.sum(weight => weight.value())
+      == start.sum(weight => weight.value()) + times.value() * side_total(parts[..done], is_dried)
+
     if part.is_dried == is_dried {
       weights[part.item] = weights[part.item].add(times.mul(part.amount))
     }

@@ -34,6 +34,13 @@ spec fn is_renumbered(item: Item, definition: Definition, uses: [Int], positions
   }
 }
 
+// Whether `positions` says where each definition's item is.
+spec fn are_at(items: [Item], definitions: [Definition], positions: [Size]) -> Bool {
+  positions.size == definitions.size and every number, at in positions {
+    at < items.size and is_made_from(items[at], definitions[number], items)
+  }
+}
+
 proof fn all_linked(
   definitions: [Definition],
   uses: [List<Int>],
@@ -50,7 +57,7 @@ proof fn all_linked(
     number < count and is_renumbered(items[at], definitions[number], uses[number], positions)
   }
 
-  claim is_linked_from(items, definitions)
+  claim is_linked_from(items, definitions) and are_at(items, definitions, positions)
 
   prove every at, number in order { is_made_from(items[at], definitions[number], items) }
 
@@ -166,5 +173,33 @@ proof fn no_fault(book: Book, definitions: [Definition]) {
     }
   } by {
     line_is_sound(book, definitions, number, line)
+  }
+}
+
+// An item dries away in the book just if its name does on the sheets.
+proof fn dries_alike(book: Book, definitions: [Definition], at: Int, name: Str, steps: Int) {
+  require is_linked_from(book.items, definitions), 0 <= at < book.items.size, at < steps
+  require is_same_name(book.items[at].name, name)
+  claim naming.dries_away(definitions, name, steps) == nesting.dries_away(book, at)
+  decreases at
+
+  item = book.items[at]
+  prove any definition in definitions { is_made_from(item, definition, book.items) }
+  prove every number, definition in definitions {
+    if is_same_name(definition.name, name) { is_made_from(item, definition, book.items) }
+  } by {
+    has_its_item(book, definitions, number)
+    prove position_of(book, definition.name) == at
+  }
+
+  if definitions.first_where(definition => is_made_from(item, definition, book.items))
+      is some(definition) {
+    prove every line, portion in portions_of(definition) {
+      line < item.parts().size
+        and naming.dries_away(definitions, portion.name, steps - 1)
+          == nesting.dries_away(book, item.parts()[line].item)
+    } by {
+      dries_alike(book, definitions, item.parts()[line].item, portion.name, steps - 1)
+    }
   }
 }

@@ -81,8 +81,30 @@ pub data Target { number: Text, unit: Text, nanograms: Nat }
 
 const number_characters = ascii_set("0123456789.")
 
+// Whether some words are a number and a unit, with or without a space.
+spec fn spells(words: [Str], number: [u8], unit: [u8]) -> Bool {
+  (words.size == 1 and words[0] == number + unit)
+    or (words.size == 2 and words[0] == number and words[1] == unit)
+}
+
 // Reads a weight above 0, such as "2.5 kg" or "2.5kg".
 pub fn parse_target(text: Str) -> Target? {
+  claim if result is some(target) {
+    spells(unicode.words(text), target.number, target.unit)
+      and weight_in(target.number, target.unit) == target.nanograms.value()
+      and target.nanograms.value() > 0
+  }
+
+  claim every number: Text {
+    every unit: Text {
+      if spells(unicode.words(text), number, unit)
+          and weight_in(number, unit) is some(weight)
+          and weight > 0 {
+        result is not none
+      }
+    }
+  }
+
   (number, unit) = match unicode.words(text) {
     [first, second] => (first, second)
     [word] => {

@@ -109,7 +109,7 @@ pub fn dried_weights(book: Book, root: Size) -> List<Nat> {
   require root < book.items.size
   claim result.size == book.items.size
   claim every at, weight in result { weight.value() == dried_weight(book, root, at) }
-  claim every at in 0..result.size { is_in(book, at, root) or dried_weight(book, root, at) == 0 }
+  claim every at, weight in result { is_in(book, at, root) or weight.value() == 0 }
 
   // Opening the jars loses no dried weight and adds none, to rounding or otherwise.
   spec batches = jars.batches_for(book, root)

@@ -257,6 +257,12 @@ fn parse_allergens(place: Place, text: Str) -> List<Text> {
   claim if succeeds { result == written }
   claim if fails problem { problem.place == place }
 
+  // Each allergen has all that's visible between its commas, in order, and nothing more.
+  claim if succeeds {
+    result.size == text.parts(',').size
+      and every n, part in text.parts(',') { syntax.is_kept_whole(part, result[n]) }
+  }
+
   if spelling.has_comma_between_digits(text) { fail Problem { place, message: digits_hint } }
 
   var allergens = List<Text>()
@@ -280,6 +286,10 @@ fn parse_allergens(place: Place, text: Str) -> List<Text> {
     if spelling.leaves_bracket_open(allergen) { fail Problem { place, message: brackets_hint } }
 
     allergens.push(allergen)
+  }
+
+  prove every n, part in text.parts(',') { syntax.is_kept_whole(part, allergens[n]) } by {
+    syntax.keeps_whole(part)
   }
 
   allergens

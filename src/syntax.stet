@@ -3,7 +3,7 @@
 import unicode
 import ./naming { key_of }
 import ./numbers { percent_in, weight_in }
-import ./spelling
+import ./spelling { characters_of, visible_in }
 
 // It's none if the line isn't UTF-8. A proof's lists may be longer than any real one, so the specs
 // here test a size before they call a library.
@@ -52,6 +52,22 @@ pub spec fn in_capitals(written: [u8]) -> [u8] {
   } else {
     []
   }
+}
+
+// Whether an allergen is the capitals of a text that has just the visible characters that were
+// written, in the same order. This doesn't depend on how the parser tidies it.
+pub spec fn is_kept_whole(written: [u8], allergen: [u8]) -> Bool {
+  written.size <= Size.max_items() and written.utf8() is some(text) and any tidied: Text {
+    visible_in(characters_of(tidied)) == visible_in(characters_of(text))
+      and unicode.upper(tidied) returns _
+      and unicode.nfc(unicode.upper(tidied)) returns _
+      and allergen == unicode.nfc(unicode.upper(tidied))
+  }
+}
+
+pub proof fn keeps_whole(written: [u8]) {
+  require in_capitals(written).size > 0
+  claim is_kept_whole(written, in_capitals(written))
 }
 
 pub spec fn allergens_in(list: [u8]) -> [[u8]] { list.parts(',').map(part => in_capitals(part)) }

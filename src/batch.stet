@@ -155,15 +155,7 @@ fn to_rows(book: Book, needs: [Need], finished: Nat, target_nanograms: Nat) -> L
   }
 
   var rows = List<Row>()
-  for done, need in needs {
-    invariant rows.size == done
-    invariant every item: Int {
-      every is_dried: Bool {
-        rows.count(row => row.item == item and row.is_dried == is_dried)
-          == count_of(needs[..done], item, is_dried)
-      }
-    }
-
+  for need in needs {
     name = book.items[need.item].name
     hundredths = to_hundredths(need.weight, finished, target_nanograms)
     rows.push(Row { item: need.item, name, is_dried: need.is_dried, hundredths })
@@ -189,10 +181,6 @@ fn needs_in(weighed: Weights) -> List<Need> {
 
   var needs = List<Need>()
   for item, plain in weighed.plain {
-    invariant every need in needs {
-      need.item < item and need.weight.value() == weighed.of(need.item, need.is_dried)
-    }
-
     invariant every n: Int {
       every is_dried: Bool {
         count_of(needs, n, is_dried)

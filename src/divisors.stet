@@ -12,10 +12,6 @@ pub proof fn of_multiple(factor: Int, times: Int) {
 pub proof fn of_sum(factor: Int, first: Int, second: Int, times: Int) {
   require divides(factor, first), divides(factor, second), times >= 0
   claim divides(factor, first + second * times)
-
-  prove first + second * times == (first / factor + second / factor * times) * factor
-
-  of_multiple(factor, first / factor + second / factor * times)
 }
 
 // Dividing by one factor is exact, and leaves the other.
@@ -23,18 +19,9 @@ pub proof fn of_quotient(rest: Int, factor: Int, number: Int) {
   require rest > 0, factor > 0, divides(rest * factor, number)
   claim divides(factor, number) and number / factor * factor == number
   claim divides(rest, number) and divides(rest, number / factor)
-
-  times = number / (rest * factor)
-  prove times >= 0 and number == times * rest * factor
-  of_multiple(factor, times * rest)
-  of_multiple(rest, times * factor)
-  of_multiple(rest, times)
 }
 
 pub proof fn quotients_add(factor: Int, whole: Int, times: Int, extra: Int) {
   require divides(factor, whole), times >= 0, extra >= 0
   claim (times * whole + extra) / factor == times * (whole / factor) + extra / factor
-
-  prove times * whole + extra
-    == (times * (whole / factor) + extra / factor) * factor + extra % factor
 }

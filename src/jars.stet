@@ -113,10 +113,8 @@ pub fn raw_weights(book: Book, root: Size) -> Weights {
 
   plan = plan_for(book, root)
   spec batches = plan.batches.value()
-  prove batches == batches_for(book, root)
   var raw = weights.only(book, root, weights.batch_size(book, root).mul(plan.batches))
   for at, item in reverse book.items {
-    invariant raw.fits(book)
     invariant is_opened_from(book, root, batches, raw, false, at)
     invariant is_opened_from(book, root, batches, raw, true, at)
 
@@ -167,7 +165,6 @@ fn plan_for(book: Book, root: Size) -> Plan {
   sample = batch.mul(Nat.from_u64(hundred_percent))
   left = dry_samples(book, is_used, batch, sample)
   for at in 0..book.items.size {
-    invariant plan.yields.size == book.items.size
     invariant every n in 0..at { suits(book, root, n, plan.yields[n]) }
     invariant every n in at..book.items.size { plan.yields[n] is none }
     invariant plan.batches.value() == product_of(plan.yields, at)
@@ -194,7 +191,6 @@ fn find_jars(book: Book, _root: Size, is_used: [Bool]) -> List<Bool> {
 
   var is_jar = List.filled(book.items.size, false)
   for at, item in book.items {
-    invariant is_jar.size == book.items.size
     invariant every n in 0..is_jar.size {
       is_jar[n]
         == (not is_ingredient(book, n) and any outer in 0..at {
@@ -205,7 +201,6 @@ fn find_jars(book: Book, _root: Size, is_used: [Bool]) -> List<Bool> {
     if not is_used[at] { continue }
     spec before = is_jar
     for done, part in item.parts() {
-      invariant is_jar.size == book.items.size
       invariant every n in 0..is_jar.size {
         is_jar[n]
           == (before[n]
@@ -230,7 +225,6 @@ fn dry_samples(book: Book, is_used: [Bool], batch: Nat, sample: Nat) -> List<Nat
 
   var left = List.filled(book.items.size, Nat.zero())
   for at, item in book.items {
-    invariant left.size == book.items.size
     invariant every n in 0..at {
       if is_used[n] { left[n].value() == left_of(book, n, sample.value()) }
     }

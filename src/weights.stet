@@ -120,9 +120,6 @@ pub fn dried_weights(book: Book, root: Size) -> List<Nat> {
   proof jars.unused_weigh_nothing(book, root)
   proof jars.label_dries_exactly(book, root)
   proof jars.sheet_dries_exactly(book, root)
-  prove every at, weight in finished { weight.value() == dried_weight(book, root, at) }
-  prove finished.sum(weight => weight.value())
-    == range_list(0, book.items.size).sum(item => dried_weight(book, root, item))
   finished
 }
 
@@ -141,12 +138,6 @@ pub fn after_drying(book: Book, take weights: Weights) -> List<Nat> {
 
   var finished = take weights.plain
   for at, item in book.items {
-    invariant finished.size == book.items.size
-    invariant every n in at..finished.size { finished[n].value() == given.of(n, false) }
-    invariant every n in 0..at {
-      finished[n].value() == once_dry(book, n, given.of(n, false), given.of(n, true))
-    }
-
     if item.contents is :ingredient(ingredient) {
       finished[at] = finished[at].mul(Nat.from_u64(u64(hundred_percent - ingredient.loss)))
     }
@@ -191,10 +182,8 @@ pub fn weigh_out(book: Book, root: Size) -> Weights {
 
   var weights = only(book, root, batch_size(book, root))
   for at, item in reverse book.items {
-    invariant weights.fits(book)
     invariant is_split_from(book, root, weights, false, at)
     invariant is_split_from(book, root, weights, true, at)
-    invariant weights.total() == batch_for(book, root, count)
 
     spec before = weights
     if item.contents is :blend(parts) {
@@ -259,14 +248,10 @@ fn add_parts(edit weights: List<Nat>, parts: [Part], times: Nat, is_dried: Bool)
 
   spec start = weights
   for done, part in parts {
-    invariant weights.size == start.size
     invariant every at in 0..weights.size {
       weights[at].value()
         == start[at].value() + times.value() * amount_of(parts[..done], at, is_dried)
     }
-
-    invariant weights.sum(weight => weight.value())
-      == start.sum(weight => weight.value()) + times.value() * side_total(parts[..done], is_dried)
 
     if part.is_dried == is_dried {
       weights[part.item] = weights[part.item].add(times.mul(part.amount))

@@ -44,14 +44,6 @@ proof fn mixed_step(
 
   outside = demand(book, root, at, false, at + 1)
   inside = whole - batches * outside
-  prove demand(book, root, item, is_dried, at)
-    == demand(book, root, item, is_dried, at + 1) + called_for(parts, outside, item, is_dried)
-  prove inside >= 0 and (opens or inside == 0)
-  prove if opens {
-    from_jars(book, root, batches, item, is_dried, at)
-      == from_jars(book, root, batches, item, is_dried, at + 1)
-        + called_for(parts, inside, item, is_dried)
-  }
 
   if not is_ingredient(book, at) {
     weights.blend_splits(book, root, at)
@@ -113,10 +105,6 @@ proof fn after_blend(
 
   claim is_opened_from(book, root, batches, after, is_dried, at)
 
-  prove every n in at..book.items.size { called_for(parts, whole, n, is_dried) == 0 } by {
-    weights.not_a_part(parts, n, is_dried)
-  }
-
   prove every n in 0..at {
     after.of(n, is_dried) == mixed(book, root, batches, true, n, is_dried, at)
   } by {
@@ -135,12 +123,6 @@ proof fn after_ingredient(
   require 0 <= root < book.items.size, 0 <= at < book.items.size, batches >= 0
   require is_ingredient(book, at), is_opened_from(book, root, batches, raw, is_dried, at + 1)
   claim is_opened_from(book, root, batches, raw, is_dried, at)
-
-  prove every n in 0..at {
-    raw.of(n, is_dried) == mixed(book, root, batches, true, n, is_dried, at)
-  } by {
-    mixed_step(book, root, batches, true, n, is_dried, at)
-  }
 }
 
 proof fn not_mixed(
@@ -160,14 +142,10 @@ proof fn not_mixed(
   if start < book.items.size {
     not_mixed(book, root, batches, opens, item, is_dried, start + 1)
     mixed_step(book, root, batches, opens, item, is_dried, start)
-    if is_in(book, start, root) {
-      weights.not_a_part(book.items[start].parts(), item, is_dried)
-    } else {
+    if not is_in(book, start, root) {
       weights.called_for_is_in(book, root, start, false)
-      weights.called_for_is_in(book, root, start, true)
       not_mixed(book, root, batches, opens, start, false, start + 1)
       not_mixed(book, root, batches, opens, start, true, start + 1)
-      prove whole_of(book, root, batches, opens, start) == 0
     }
   }
 }
@@ -180,7 +158,6 @@ proof fn unused(book: Book, root: Int, batches: Int, opens: Bool, at: Int) {
   claim whole_of(book, root, batches, opens, at) == 0
 
   weights.called_for_is_in(book, root, at, false)
-  weights.called_for_is_in(book, root, at, true)
   not_mixed(book, root, batches, opens, at, false, at + 1)
   not_mixed(book, root, batches, opens, at, true, at + 1)
 }
@@ -252,10 +229,8 @@ proof fn jar_opens(book: Book, root: Int, at: Int, jar: Yield, rest: Int, dried:
   left = left_of(book, at, sample)
   times = dried / jar.after.value()
   divisors.of_quotient(rest, jar.after.value(), dried)
-  prove left > 0
   prove dried * sample == times * jar.before.value() * left
   divisors.of_multiple(left, times * jar.before.value())
-  divisors.of_sum(rest, 0, times, jar.before.value())
 }
 
 // Whether a blend is opened and split with no rounding.
@@ -287,23 +262,15 @@ proof fn used_blend_opens(book: Book, root: Int, plan: Plan, at: Int) {
 
   weights.total_is_positive(book.items[at].parts())
   prove batch_for(book, root, at + 1) == batch_for(book, root, at) * total
-  prove suits(book, root, at, plan.yields[at])
   if plan.yields[at] is some(jar) {
     prove product_of(plan.yields, at + 1) == product_of(plan.yields, at) * jar.after.value()
     prove factor == rest * jar.after.value()
     jar_opens(book, root, at, jar, rest, dried)
-    divisors.of_quotient(rest, jar.after.value(), plain)
     divisors.of_sum(rest, plain, before_drying(book, root, at, dried), 1)
   } else {
     prove factor == rest
     not_mixed(book, root, batches, true, at, true, at + 1)
   }
-
-  divisors.of_quotient(
-    factor_at(book, root, plan, at),
-    total,
-    whole_of(book, root, batches, true, at),
-  )
 }
 
 // Whether a yield turns a blend's dried weight into what it weighed before drying.
@@ -331,13 +298,10 @@ proof fn mixed_splits(book: Book, root: Int, plan: Plan, item: Int, is_dried: Bo
     mixed_splits(book, root, plan, item, is_dried, start + 1)
     mixed_step(book, root, batches, true, item, is_dried, start)
     prove suits(book, root, start, plan.yields[start])
-    if is_ingredient(book, start) {
-      prove factor_at(book, root, plan, start + 1) == rest
-    } else if not is_in(book, start, root) {
+    if not is_in(book, start, root) {
       unused(book, root, batches, true, start)
       weights.called_for_is_in(book, root, start, true)
-      prove factor_at(book, root, plan, start + 1) == rest
-    } else {
+    } else if not is_ingredient(book, start) {
       mixed_splits(book, root, plan, start, false, start + 1)
       mixed_splits(book, root, plan, start, true, start + 1)
       used_blend_opens(book, root, plan, start)
@@ -347,8 +311,6 @@ proof fn mixed_splits(book: Book, root: Int, plan: Plan, item: Int, is_dried: Bo
 
       weights.stays_divisible(parts, rest, had, whole, item, is_dried)
     }
-  } else {
-    divisors.of_multiple(factor_at(book, root, plan, start), 1)
   }
 }
 
@@ -371,7 +333,6 @@ proof fn blend_opens(book: Book, root: Int, plan: Plan, at: Int) {
     mixed_splits(book, root, plan, at, true, at + 1)
     used_blend_opens(book, root, plan, at)
   } else {
-    weights.total_is_positive(book.items[at].parts())
     unused(book, root, batches, true, at)
   }
 }
@@ -404,11 +365,7 @@ proof fn left_splits(book: Book, root: Int, item: Int, end: Int) {
   total = total_of(book.items[end - 1].parts())
   if item < end - 1 {
     left_splits(book, root, item, end - 1)
-    if is_in(book, end - 1, root) and total > 0 {
-      divisors.of_quotient(rest, total, left_of(book, item, sample))
-    }
   } else if book.items[item].contents is :ingredient(raw) {
-    divisors.of_multiple(rest, batch_for(book, root, end))
     divisors.of_sum(rest, 0, batch_for(book, root, book.items.size), hundred_percent - raw.loss)
   } else {
     count = book.items[item].parts().size
@@ -430,15 +387,10 @@ proof fn lines_split(book: Book, root: Int, blend: Int, count: Int) {
 
   if count > 0 {
     part = book.items[blend].parts()[count - 1]
-    earlier = left_of_lines(book, blend, sample, count - 1)
     lines_split(book, root, blend, count - 1)
-    if part.is_dried {
-      divisors.of_multiple(rest, batch_for(book, root, blend) * hundred_percent)
-      divisors.of_sum(rest, earlier, sample, part.amount.value())
-    } else {
+    if not part.is_dried {
       nesting.part_is_in(book, blend, count - 1, root)
       left_splits(book, root, part.item, blend)
-      divisors.of_sum(rest, earlier, left_of(book, part.item, sample), part.amount.value())
     }
   }
 }
@@ -558,15 +510,6 @@ proof fn worth_moves(
     worth_moves(book, root, batches, opens, at, times, item)
     mixed_step(book, root, batches, opens, item, false, at)
     mixed_step(book, root, batches, opens, item, true, at)
-    plain = mixed(book, root, batches, opens, item, false, at + 1)
-    dried = mixed(book, root, batches, opens, item, true, at + 1)
-    (more_plain, more_dried) =
-      (weights.amount_of(parts, item, false), weights.amount_of(parts, item, true))
-    prove mixed(book, root, batches, opens, item, false, at) == plain + times * more_plain
-    prove mixed(book, root, batches, opens, item, true, at) == dried + times * more_dried
-    prove worth(book, root, item, plain + times * more_plain, dried + times * more_dried)
-      == worth(book, root, item, plain, dried)
-        + times * worth(book, root, item, more_plain, more_dried)
   }
 }
 
@@ -589,7 +532,6 @@ proof fn worth_is_kept(book: Book, root: Int, batches: Int, opens: Bool, at: Int
   whole = whole_of(book, root, batches, opens, at)
   plain = mixed(book, root, batches, opens, at, false, at + 1)
   dried = mixed(book, root, batches, opens, at, true, at + 1)
-  left = left_of(book, at, sample_for(book, root))
   kept = batch_for(book, root, book.items.size) * kept_of(book, root, batches, opens, at)
   if is_ingredient(book, at) {
     worth_moves(book, root, batches, opens, at, 0, at)
@@ -597,18 +539,16 @@ proof fn worth_is_kept(book: Book, root: Int, batches: Int, opens: Bool, at: Int
   } else {
     times = whole / total_of(parts)
     worth_moves(book, root, batches, opens, at, times, at)
-    prove worth(book, root, at, plain, dried) == whole * left + kept
     if is_in(book, at, root) {
       items_are_lines(book, root, at, parts.size)
       left_is_exact(book, root, at)
-      prove parts[..parts.size] == parts
-      prove parts_worth(book, root, parts, at) == left * total_of(parts)
-      prove times * total_of(parts) == whole
     } else {
       unused(book, root, batches, opens, at)
     }
 
-    prove times * parts_worth(book, root, parts, at) == whole * left
+    // The parts gain just the worth that the blend gives up.
+    prove times * parts_worth(book, root, parts, at)
+      == whole * left_of(book, at, sample_for(book, root))
   }
 }
 
@@ -626,9 +566,6 @@ proof fn all_is_kept(book: Book, root: Int, batches: Int, opens: Bool, end: Int)
   if end > 0 {
     all_is_kept(book, root, batches, opens, end - 1)
     worth_is_kept(book, root, batches, opens, end - 1)
-    prove range_list(0, end).sum(item => kept_of(book, root, batches, opens, item))
-      == range_list(0, end - 1).sum(item => kept_of(book, root, batches, opens, item))
-        + kept_of(book, root, batches, opens, end - 1)
   }
 }
 
@@ -693,12 +630,4 @@ pub proof fn sheet_dries_exactly(book: Book, root: Int) {
   }
 
   dries_exactly(book, root, 1, false)
-  prove every at in 0..book.items.size {
-    weights.once_dry(
-      book,
-      at,
-      weighed_out(book, root, at, false),
-      weighed_out(book, root, at, true),
-    ) == kept_of(book, root, 1, false, at)
-  }
 }

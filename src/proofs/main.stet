@@ -13,5 +13,11 @@ proof fn allergens_are_found(linked: book.Book, definitions: [Definition], blend
     book.has_its_item(linked, definitions, last)
     book.way_is_in_book(linked, definitions, way, way.size - 1)
     prove book.position_of(linked, definitions[way[0]].name) == root
+
+    // The ingredient at the end of the way is the one that `has_allergen` asks for.
+    at = book.position_of(linked, definitions[last].name)
+    prove nesting.is_in(linked, at, root)
+      and linked.items[at].contents is :ingredient(raw)
+      and raw.allergens.has(allergen)
   }
 }

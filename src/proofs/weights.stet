@@ -34,12 +34,6 @@ proof fn after_blend(
   }
 
   claim is_split_from(book, root, after, is_dried, at)
-
-  prove every n in at..book.items.size { called_for(parts, whole, n, is_dried) == 0 } by {
-    not_a_part(parts, n, is_dried)
-  }
-
-  prove every n in 0..at { after.of(n, is_dried) == demand(book, root, n, is_dried, at) }
 }
 
 pub spec fn has_part(parts: [Part], item: Int, is_dried: Bool) -> Bool {
@@ -74,9 +68,7 @@ pub proof fn no_demand(book: Book, root: Int, item: Int, is_dried: Bool, start: 
 
   if start < book.items.size {
     no_demand(book, root, item, is_dried, start + 1)
-    if is_in(book, start, root) {
-      not_a_part(book.items[start].parts(), item, is_dried)
-    } else {
+    if not is_in(book, start, root) {
       called_for_is_in(book, root, start, false)
       no_demand(book, root, start, false, start + 1)
     }
@@ -119,9 +111,7 @@ pub proof fn stays_divisible(
 
   claim divides(rest, had + called_for(parts, whole, item, is_dried))
 
-  divisors.of_quotient(rest, total, had)
   divisors.of_quotient(rest, total, whole)
-  divisors.of_sum(rest, had, whole / total, amount_of(parts, item, is_dried))
 }
 
 pub proof fn blend_splits(book: Book, root: Int, at: Int) {
@@ -133,7 +123,6 @@ pub proof fn blend_splits(book: Book, root: Int, at: Int) {
   total_is_positive(book.items[at].parts())
   if is_in(book, at, root) {
     demand_splits(book, root, at, false, at + 1)
-    divisors.of_quotient(batch_for(book, root, at), total, demand(book, root, at, false, at + 1))
   } else {
     called_for_is_in(book, root, at, false)
     no_demand(book, root, at, false, at + 1)

@@ -8,16 +8,37 @@ proof fn allergens_are_found(linked: book.Book, definitions: [Definition], blend
     every allergen in naming.allergens_reached(definitions, blend, way) {
       nesting.has_allergen(linked, root, allergen)
     }
+  }
+
+  prove every way: List<u32> {
+    are_found(linked, root, naming.allergens_reached(definitions, blend, way))
   } by {
+    way_is_found(linked, definitions, blend, root, way)
+  }
+}
+
+spec fn are_found(linked: book.Book, root: Int, allergens: [Text]) -> Bool {
+  every allergen in allergens { nesting.has_allergen(linked, root, allergen) }
+}
+
+proof fn way_is_found(
+  linked: book.Book,
+  definitions: [Definition],
+  blend: Str,
+  root: Int,
+  way: [u32],
+) {
+  require book.is_linked_from(linked.items, definitions), 0 <= root < linked.items.size
+  require naming.key_of(linked.items[root].name) == naming.key_of(blend)
+  claim are_found(linked, root, naming.allergens_reached(definitions, blend, way))
+
+  if not naming.allergens_reached(definitions, blend, way).is_empty() {
     last = way[way.size - 1]
     book.has_its_item(linked, definitions, last)
     book.way_is_in_book(linked, definitions, way, way.size - 1)
     prove book.position_of(linked, definitions[way[0]].name) == root
-
-    // The ingredient at the end of the way is the one that `has_allergen` asks for.
-    at = book.position_of(linked, definitions[last].name)
-    prove nesting.is_in(linked, at, root)
-      and linked.items[at].contents is :ingredient(raw)
-      and raw.allergens.has(allergen)
+    prove linked.items[book.position_of(linked, definitions[last].name)].contents
+        is :ingredient(raw)
+      and raw.allergens == naming.allergens_reached(definitions, blend, way)
   }
 }

@@ -1,7 +1,12 @@
 # Notes
 
 ## Open questions
-None.
+- **Should two ingredients with the same label name be one row?** The ticket doesn't say what happens
+  if two lots both have `label Black tea`, or if one has it and another is `ingredient Black tea`. It
+  says that on a label, the label name is what the ingredient is, so rule 3 makes them one row. As two
+  rows, black tea could be listed after something lighter, or fall below the cutoff twice.
+- **How should that row be spelled,** if one says `Black tea` and another `black tea`? It's spelled as
+  the first of them on the sheets, counting only those that have some dried weight in this blend.
 
 ## Rules that must always hold
 1. Every allergen in my blend is declared, however deep its ingredient is nested and however little
@@ -10,13 +15,16 @@ None.
 2. The order and the percentages come from dried weights, and each ingredient's loss is taken off
    exactly once. A dried line keeps all its weight, however deep it's nested.
 3. An ingredient that comes in by several branches is on the label once, with all of its weight,
-   whichever way it was weighed. No weight is lost or counted twice on the way down.
+   whichever way it was weighed. No weight is lost or counted twice on the way down. On a label,
+   ingredients that go by the same name are one, and are added up before the order and the cutoff.
 4. The label runs from heaviest to lightest, and leaves off just what's below my cutoff or dries
    away completely.
 5. A circular recipe, an unknown name or a malformed line gets me an error with the file and the
    line, and never a label or a batch sheet.
 6. Before rounding, a batch sheet's weights dry to exactly the batch that I asked for, in the label's
    proportions.
+7. A label calls an ingredient by its label name if it has one, and by no other.
+8. A batch sheet is the same with or without my `label` lines.
 
 ## Other rules
 - Every sheet that's given has to be free of mistakes, even in blends that the label doesn't use.
@@ -24,11 +32,13 @@ None.
   or else the first unknown name or empty blend, or else a circle, or else the first dried line of
   which nothing is left. "First" goes by the order of the sheets on the command line.
 - A dried line is a mistake if every ingredient in what it names, at any depth, has a loss of 100%.
-- `dried` is written in lower case, like the other keywords, and counts only at the start of a line.
-- A name may be defined only once across all the sheets, so a sheet can't be given twice.
+- `dried` and `label` are written in lower case, like the other keywords, and count only at the start
+  of a line.
+- A name may be defined only once across all the sheets, so a sheet can't be given twice. A label name
+  defines nothing, so it may be the same as any other name, even a blend's.
 - Names match whatever their spacing, the way an accent was typed, or any characters that can't be
   seen, such as a zero-width space or a soft hyphen. Accents count. The label spells a name as its
-  definition does. A name with nothing to see is missing.
+  `label` line does, or else its definition. A name with nothing to see is missing.
 - A definition ends at the next one, or at the end of its sheet.
 - A `#` after the start of a line is ordinary text, so that it can never cut off an allergen.
 - A control character other than a tab is a mistake, even in a comment, and so is a mark that changes
@@ -40,12 +50,13 @@ None.
 - Allergens are the blender's own words. They're printed in capitals, once each, sorted by character
   code. Characters that can't be seen are dropped, apart from the two zero-width joiners that some
   scripts are spelled with. A label without any allergens says "none declared".
-- Equal weights are listed by name, in order of character code, ignoring case.
+- Equal weights are listed by the name that's shown, in order of character code, ignoring case.
 - A listed ingredient that rounds to 0.0% is shown as <0.1%.
 - An ingredient with a loss of 100% is never listed, but its allergens are declared. If nothing at all
   is left after drying, that's an error at the blend's first line.
 - The label mentions the cutoff only if it left something off. That may be every ingredient.
-- A raw ingredient can be named in place of a blend, and is then 100% of its label.
+- A raw ingredient can be named in place of a blend, and is then 100% of its label. The title is its
+  label name.
 - A batch sheet has a row for each raw ingredient that plain lines lead to, and one for each name on
   a dried line on the way. It leaves nothing off, but a malformed cutoff is still an error.
 - A batch sheet's rows go by exact weight, then by name, then plain before dried.

@@ -144,6 +144,23 @@ test "a dried line needs a weight" with scenarios {
   expect_run(text, "A a.tea", CommandResult { exit_code: 1, stderr })
 }
 
+test "a bad label line is reported, and a good one defines no name" with scenarios {
+  assam = "ingredient Assam\n  label Black tea\n"
+  (rest, blend, error) = each(
+    ("blend Breakfast\n  1 kg Black tea\n", "Breakfast", "a.tea:4: unknown name \"Black tea\""),
+    ("", "'Black tea'", "tealabel: no sheet defines \"Black tea\""),
+    ("  loss 3%\n  label Tea\n", "Assam", "a.tea:4: this ingredient already has a label name"),
+    ("ingredient Mint\n  label\n", "Assam", "a.tea:4: the name is missing"),
+    ("  loss 100%\n", "Assam", "a.tea:1: nothing is left of \"Assam\" after drying"),
+    (
+      "blend Breakfast\n  1 kg Assam\n  label Morning tea\n",
+      "Breakfast",
+      "a.tea:5: `label` belongs under an `ingredient` line",
+    ),
+  )
+  expect_run(assam + rest, "{blend} a.tea", CommandResult { exit_code: 1, stderr: "{error}\n" })
+}
+
 test "a batch sheet says what to weigh out" with scenarios {
   stdout = """
     Orchard tea

@@ -2,7 +2,7 @@
 import ./model { Job, sheet_names }
 
 table Malformed | line: Str             | message: Str {
-  keyword       | "alergens milk"       | "expected `ingredient`, `loss`, `allergens`, `blend` or a line like `20 g Ginger`"
+  keyword       | "alergens milk"       | "expected `ingredient`, `label`, `loss`, `allergens`, `blend` or a line like `20 g Ginger`"
   no_name       | "blend"               | "the name is missing"
   unit          | "5 oz almond"         | "expected a number with at most 6 decimals, then mg, g or kg, then a name"
   zero          | "0.0 kg almond"       | "a weight has to be more than 0"

@@ -21,7 +21,8 @@ pub Problem is Shown {
   fn text(self) -> Text { "{@place}: {@message}" }
 }
 
-pub data Ingredient { loss: Percent = 0, allergens: List<Text> = [] }
+// `label` is the name that a customer knows it by.
+pub data Ingredient { label: Text? = none, loss: Percent = 0, allergens: List<Text> = [] }
 
 // One line of a blend. Its weight is in nanograms, and was taken after drying if `is_dried`.
 pub data Portion { name: Text, weight: Nat, is_dried: Bool, place: Place }
@@ -30,7 +31,17 @@ pub type Body = ingredient(Ingredient) | blend(List<Portion>)
 pub data Definition { name: Text, place: Place, body: Body }
 
 // What a line says, whichever definition it's under.
-type Line = blank | heading(Definition) | loss(Percent) | allergens(List<Text>) | portion(Portion)
+type Line =
+  | blank
+  | heading(Definition)
+  | label(Text)
+  | loss(Percent)
+  | allergens(List<Text>)
+  | portion(Portion)
+
+spec fn label_names_of(raw: Ingredient) -> [[u8]] {
+  if raw.label is some(name) { [name.bytes] } else { [] }
+}
 
 // Each heading before `end` gives one definition, which has all that's written between it and the
 // next.
@@ -59,6 +70,7 @@ spec fn is_written_on(definition: Definition, file: Str, lines: [[u8]], end: Int
     and definition.name == words_from(heading, 1)
     and match definition.body {
       :ingredient(raw) => kind_of(heading) is :ingredient
+        and label_names_of(raw) == lines[start..end].flat_map(line => syntax.label_names_on(line))
         and raw.allergens == lines[start..end].flat_map(line => syntax.allergens_on(line))
         and raw.loss == lines[start..end].sum(line => syntax.loss_on(line) else 0)
       :blend(portions) => kind_of(heading) is :blend
@@ -103,7 +115,11 @@ pub fn parse(file: Str, contents: [u8]) -> List<Definition> {
   for bytes in (contents.strip_prefix("\u{feff}") else contents).split('\n') {
     invariant 0 <= line_number <= lines.size and _rest.remaining() == lines[line_number..]
     invariant syntax.has_no_mistake_before(lines, line_number)
-    invariant has_loss == syntax.follows_a_loss(lines, line_number)
+    invariant has_loss == syntax.follows(lines, line_number, :loss)
+    invariant if definitions.last()?.body is some(:ingredient(raw)) {
+      (raw.label is not none) == syntax.follows(lines, line_number, :label)
+    }
+
     invariant (definitions.last()?.body is some(:ingredient(_)))
       == syntax.is_under(lines, line_number, :ingredient)
     invariant (definitions.last()?.body is some(:blend(_)))
@@ -126,6 +142,14 @@ pub fn parse(file: Str, contents: [u8]) -> List<Definition> {
       :heading(definition) => {
         definitions.push(definition)
         has_loss = false
+      }
+      :label(name) => {
+        edit ingredient = last_ingredient(edit definitions) else fail misplaced(place, "label")
+        if ingredient.label is not none {
+          fail Problem { place, message: "this ingredient already has a label name" }
+        }
+
+        ingredient.label = name
       }
       :loss(loss) => {
         edit ingredient = last_ingredient(edit definitions) else fail misplaced(place, "loss")
@@ -179,10 +203,13 @@ spec fn is_meaning_of(line: Line, place: Place, bytes: [u8]) -> Bool {
     :heading(definition) => definition.place == place
       and definition.name == words_from(bytes, 1)
       and match definition.body {
-        :ingredient(raw) =>
-          kind_of(bytes) is :ingredient and raw.loss == 0 and raw.allergens.is_empty()
+        :ingredient(raw) => kind_of(bytes) is :ingredient
+          and raw.label is none
+          and raw.loss == 0
+          and raw.allergens.is_empty()
         :blend(portions) => kind_of(bytes) is :blend and portions.is_empty()
       }
+    :label(name) => kind_of(bytes) is :label and name == words_from(bytes, 1)
     :loss(loss) => syntax.loss_on(bytes) == loss
     :allergens(allergens) =>
       kind_of(bytes) is :allergens and allergens == syntax.allergens_on(bytes)
@@ -216,6 +243,7 @@ fn parse_line(place: Place, bytes: [u8]) -> Line {
   match first {
     "ingredient" => parse_heading(place, rest, :ingredient(Ingredient {}))
     "blend" => parse_heading(place, rest, :blend([]))
+    "label" => :label(parse_name(place, rest))
     "loss" => :loss(parse_loss(place, rest))
     "allergens" => :allergens(parse_allergens(place, rest))
     else => :portion(parse_portion(place, words))
@@ -235,8 +263,12 @@ fn first_control_character(text: Str) -> Char? {
 }
 
 fn parse_heading(place: Place, name: Str, take body: Body) -> Line {
-  if spelling.key(name).is_empty() { fail Problem { place, message: "the name is missing" } }
-  :heading(Definition { name, place, body })
+  :heading(Definition { name: parse_name(place, name), place, body })
+}
+
+fn parse_name(place: Place, text: Str) -> Text {
+  if spelling.key(text).is_empty() { fail Problem { place, message: "the name is missing" } }
+  text
 }
 
 fn parse_loss(place: Place, text: Str) -> Percent {
@@ -295,7 +327,9 @@ fn parse_allergens(place: Place, text: Str) -> List<Text> {
   allergens
 }
 
-const line_hint = "expected `ingredient`, `loss`, `allergens`, `blend` or a line like `20 g Ginger`"
+const line_hint =
+  "expected `ingredient`, `label`, `loss`, `allergens`, `blend` or a line like `20 g Ginger`"
+
 const portion_hint = "expected {numbers.weight_hint}, then a name"
 
 fn parse_portion(place: Place, words: [Str]) -> Portion {

@@ -35,6 +35,25 @@ test "a sheet has ingredients and blends" {
   ]
 }
 
+test "a label name may stand anywhere under its ingredient, and is spaced like any name" {
+  (label, loss, allergens) = ("\tlabel  Nut\u{a0} mix #2 ", "loss 1%", "allergens soy")
+  lines = each([label, loss, allergens], [loss, label, allergens], [loss, allergens, label])
+  definitions = parse("a.tea", "ingredient A\n{lines.join("\n")}\ningredient label")
+  expect definitions.map(definition => definition.name) == ["A", "label"]
+  expect definitions.map(definition => definition.body) == [
+    :ingredient(Ingredient { label: "Nut mix #2", loss: 1_000_000, allergens: ["SOY"] }),
+    :ingredient(Ingredient {}),
+  ]
+}
+
+test "a malformed or second label line is refused" {
+  expect error_in("ingredient A\nlabel{each("", " \t")}") == "a.tea:2: the name is missing"
+  expect error_in("ingredient A\nLabel Tea") == "a.tea:2: {line_hint}"
+  expect error_in("ingredient A\nlabel Tea\nloss 3%\nlabel {each("Tea", "Mint")}")
+    == "a.tea:4: this ingredient already has a label name"
+  expect error_in("ingredient A\nlabel Tea\ningredient B\nlabel Tea") is none
+}
+
 test "`dried` counts only at the start of a line" {
   definitions = parse("a.tea", "blend A\n dried\t3 g Fig\n3 g dried fig\ndried 3 g dried fig")
   expect definitions[0].body is :blend(portions)
@@ -82,6 +101,7 @@ test "an allergen keeps the joiners that its script is spelled with" {
 test "a name that can't be seen is missing" {
   invisible = each(joiners + other_invisibles)
   expect error_in("{each("ingredient", "blend")} {invisible}") == "a.tea:1: the name is missing"
+  expect error_in("ingredient A\nlabel {invisible}") == "a.tea:2: the name is missing"
   expect error_in("ingredient A\nallergens milk, {invisible}")
     == "a.tea:2: an allergen's name is missing"
 }
@@ -140,6 +160,7 @@ test "a malformed weight is refused" {
 
 test "a line under the wrong heading, or under none, is refused" {
   before = each("\n\n", "ingredient A\nblend B\n")
+  expect error_in("{before}label Tea") == "a.tea:3: `label` belongs under an `ingredient` line"
   expect error_in("{before}loss 5%") == "a.tea:3: `loss` belongs under an `ingredient` line"
   expect error_in("{before}allergens milk")
     == "a.tea:3: `allergens` belongs under an `ingredient` line"

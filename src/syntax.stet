@@ -28,7 +28,7 @@ pub spec fn words_from(line: [u8], start: Int) -> [u8] {
   if 0 <= start <= words.size { words[start..].join(" ") } else { [] }
 }
 
-pub spec type Kind = blank | ingredient | blend | loss | allergens | portion
+pub spec type Kind = blank | ingredient | blend | label | loss | allergens | portion
 
 pub spec fn kind_of(line: [u8]) -> Kind {
   opaque
@@ -37,6 +37,7 @@ pub spec fn kind_of(line: [u8]) -> Kind {
   if first.starts_with("#") { return :blank }
   if first == "ingredient" { return :ingredient }
   if first == "blend" { return :blend }
+  if first == "label" { return :label }
   if first == "loss" { return :loss }
   if first == "allergens" { :allergens } else { :portion }
 }
@@ -101,6 +102,10 @@ pub spec fn allergens_on(line: [u8]) -> [[u8]] {
   if kind_of(line) is :allergens { allergens_in(words_from(line, 1)) } else { [] }
 }
 
+pub spec fn label_names_on(line: [u8]) -> [[u8]] {
+  if kind_of(line) is :label { [words_from(line, 1)] } else { [] }
+}
+
 pub spec fn loss_on(line: [u8]) -> Int? {
   if kind_of(line) is :loss { percent_in(words_from(line, 1)) } else { none }
 }
@@ -128,7 +133,7 @@ pub spec fn is_well_formed(line: [u8]) -> Bool {
   text = text_of(line) else return false
   is_printable(text) and match kind_of(line) {
     :blank => true
-    :ingredient | :blend => is_name(words_from(line, 1))
+    :ingredient | :blend | :label => is_name(words_from(line, 1))
     :loss => loss_on(line) is not none
     :allergens => is_allergen_list(words_from(line, 1))
     :portion => weight_among(words_on(line)) is some(weight) and weight > 0
@@ -162,17 +167,18 @@ pub spec fn is_under(lines: [[u8]], at: Int, kind: Kind) -> Bool {
   heading_above(lines, at) is some(heading) and kind_of(lines[heading]) == kind
 }
 
-// Whether there's a `loss` between a line and its heading.
-pub spec fn follows_a_loss(lines: [[u8]], at: Int) -> Bool {
+// Whether there's a line of some kind between a line and its heading.
+pub spec fn follows(lines: [[u8]], at: Int, kind: Kind) -> Bool {
   heading_above(lines, at) is some(heading)
-    and any n in heading + 1..at { kind_of(lines[n]) is :loss }
+    and any n in heading + 1..at { kind_of(lines[n]) == kind }
 }
 
 pub spec fn is_mistake(lines: [[u8]], at: Int) -> Bool {
   if not 0 <= at < lines.size { return false }
   not is_well_formed(lines[at]) or match kind_of(lines[at]) {
     :blank | :ingredient | :blend => false
-    :loss => not is_under(lines, at, :ingredient) or follows_a_loss(lines, at)
+    :label => not is_under(lines, at, :ingredient) or follows(lines, at, :label)
+    :loss => not is_under(lines, at, :ingredient) or follows(lines, at, :loss)
     :allergens => not is_under(lines, at, :ingredient)
     :portion => not is_under(lines, at, :blend)
   }

@@ -6,13 +6,21 @@ spec fn is_extended_by(before: Definition, after: Definition, line: Line) -> Boo
   after.name == before.name and after.place == before.place and match line {
     :blank => after.body == before.body
     :heading(_) => false
+    :label(name) => before.body is :ingredient(had)
+      and after.body is :ingredient(has)
+      and had.label is none
+      and has.label == name
+      and has.loss == had.loss
+      and has.allergens == had.allergens
     :loss(loss) => before.body is :ingredient(had)
       and after.body is :ingredient(has)
+      and has.label == had.label
       and had.loss == 0
       and has.loss == loss
       and has.allergens == had.allergens
     :allergens(allergens) => before.body is :ingredient(had)
       and after.body is :ingredient(has)
+      and has.label == had.label
       and has.loss == had.loss
       and has.allergens == had.allergens + allergens
     :portion(portion) =>

@@ -1,6 +1,6 @@
 // Decides what a label says: which ingredients it lists, in what order and with what percentages.
 import big { Nat }
-import ./book { Book, nothing_left }
+import ./book { Book, Item, nothing_left }
 import ./naming { key_of }
 import ./nesting
 import ./numbers { Percent, hundred_percent }
@@ -22,6 +22,12 @@ pub data Label {
   allergens: List<Text>,
 }
 
+// What a label calls an item: its label name if it has one, and otherwise its own.
+spec fn name_for(book: Book, item: Int) -> Str {
+  found = book.items.get(item) else return ""
+  if found.contents is :ingredient(raw) and raw.label is some(name) { name } else { found.name }
+}
+
 spec fn finished_weight(book: Book, root: Int) -> Int {
   range_list(0, book.items.size).sum(item => dried_weight(book, root, item))
 }
@@ -40,7 +46,7 @@ pub fn make(book: Book, root: Size, cutoff: Percent) -> Label {
   claim fails == (finished == 0)
   claim if fails problem { problem.place == book.items[root].place }
   claim if succeeds {
-    result.title == book.items[root].name and result.cutoff == cutoff
+    result.title == name_for(book, root) and result.cutoff == cutoff
   }
 
   // The label owns up to the cutoff just if that left off something with a dried weight.
@@ -71,11 +77,11 @@ pub fn make(book: Book, root: Size, cutoff: Percent) -> Label {
     }
   }
 
-  // Each has its own name and its own share of the finished weight.
+  // Each has its own label name and its own share of the finished weight.
   claim if succeeds {
     every entry in result.entries {
       entry.item < book.items.size
-        and entry.name == book.items[entry.item].name
+        and entry.name == name_for(book, entry.item)
         and is_nearest_tenth(entry.share, dried_weight(book, root, entry.item), finished)
     }
   }
@@ -111,12 +117,17 @@ pub fn make(book: Book, root: Size, cutoff: Percent) -> Label {
   prove total.value() == finished
   listed = listed_items(book, dried, total, cutoff)
   Label {
-    title: blend.name,
+    title: label_name(blend),
     entries: to_entries(book, listed, dried, total),
     cutoff,
     is_shortened: listed.size < dried.count(weight => not weight.is_zero()),
     allergens: nesting.allergens(book, root),
   }
+}
+
+fn label_name(item: Item) -> Str {
+  :ingredient(raw) = item.contents else return item.name
+  raw.label else item.name
 }
 
 fn to_entries(book: Book, listed: [Size], dried: [Nat], total: Nat) -> List<Entry> {
@@ -129,7 +140,7 @@ fn to_entries(book: Book, listed: [Size], dried: [Nat], total: Nat) -> List<Entr
     entry.item == listed[n]
       and entry.item < book.items.size
       and entry.item < dried.size
-      and entry.name == book.items[entry.item].name
+      and entry.name == name_for(book, entry.item)
       and is_nearest_tenth(entry.share, dried[entry.item].value(), total.value())
   }
 
@@ -140,7 +151,8 @@ fn to_entries(book: Book, listed: [Size], dried: [Nat], total: Nat) -> List<Entr
       entries.count(entry => entry.item == item) == listed[..done].count(n => n == item)
     }
 
-    entries.push(Entry { item: at, name: book.items[at].name, share: share(dried[at], total) })
+    name = label_name(book.items[at])
+    entries.push(Entry { item: at, name, share: share(dried[at], total) })
   }
 
   entries
@@ -162,7 +174,7 @@ fn listed_items(book: Book, dried: [Nat], total: Nat, cutoff: Percent) -> List<S
   claim result.size == dried.count(weight => reaches_cutoff(weight.value(), total.value(), cutoff))
   claim every at in 1..result.size {
     if dried[result[at - 1]].value() == dried[result[at]].value() {
-      key_of(book.items[result[at - 1]].name) <= key_of(book.items[result[at]].name)
+      key_of(name_for(book, result[at - 1])) <= key_of(name_for(book, result[at]))
     }
   }
 
@@ -175,7 +187,7 @@ fn listed_items(book: Book, dried: [Nat], total: Nat, cutoff: Percent) -> List<S
     if is_listed(weight, total, cutoff) { listed.push(at) }
   }
 
-  listed.sort_by(at => spelling.key(book.items[at].name))
+  listed.sort_by(at => spelling.key(label_name(book.items[at])))
   listed.sort_with((a, b) => dried[a].compare(dried[b]) > 0)
   listed
 }

@@ -144,6 +144,118 @@ test "a dried line needs a weight" with scenarios {
   expect_run(text, "A a.tea", CommandResult { exit_code: 1, stderr })
 }
 
+const stockroom = """
+  ingredient Assam TGFOP lot 2291
+    label Black tea
+    loss 3%
+  ingredient Cinnamon
+  ingredient Apple cubes 5mm
+    loss 85%
+    label Apple
+  ingredient Peel OR-7
+    loss 70%
+    label   Orange   peel
+    allergens sulphites
+
+  blend Fruit mix
+    3 kg Apple cubes 5mm
+    1 kg Peel OR-7
+
+  blend Orchard tea
+    600 g Assam TGFOP lot 2291
+    100 g Cinnamon
+    dried 300 g Fruit mix
+  """
+
+test "a label shows label names, even from inside a dried mix" with scenarios {
+  stdout = """
+    Orchard tea
+
+    Ingredients, by dried weight:
+      Black tea    59.3%
+      Apple        18.3%
+      Orange peel  12.2%
+      Cinnamon     10.2%
+
+    Allergens: SULPHITES
+
+    """
+  expect_run(stockroom, "'Orchard tea' a.tea", CommandResult { stdout })
+}
+
+test "a raw ingredient's label has its label name as the title" with scenarios {
+  stdout = """
+    Orange peel
+
+    Ingredients, by dried weight:
+      Orange peel  100.0%
+
+    Allergens: SULPHITES
+
+    """
+  expect_run(stockroom, "'peel or-7' a.tea", CommandResult { stdout })
+}
+
+test "equal weights go by their label names" with scenarios {
+  evening = """
+    ingredient A-100
+      label Rose
+    ingredient Mint
+    ingredient Z-900
+      label chamomile
+    ingredient NX-204
+      allergens milk
+      label Natural caramel flavouring
+
+    blend Evening
+      33 g A-100
+      33 g Mint
+      33 g Z-900
+      1 g NX-204
+    """
+  stdout = """
+    Evening
+
+    Ingredients, by dried weight:
+      chamomile  33.0%
+      Mint       33.0%
+      Rose       33.0%
+    Ingredients below 2% are not listed.
+
+    Allergens: MILK
+
+    """
+  expect_run(evening, "Evening a.tea --cutoff 2%", CommandResult { stdout })
+}
+
+test "a batch sheet keeps the sheet's names in its rows" with scenarios {
+  stdout = """
+    Orchard tea
+
+    To make 5 kg after drying, weigh out:
+      Assam TGFOP lot 2291  3054.99 g
+      Fruit mix             1527.50 g dried
+      Cinnamon               509.17 g
+
+    Allergens: SULPHITES
+
+    """
+  expect_run(stockroom, "'Orchard tea' a.tea --batch 5kg", CommandResult { stdout })
+}
+
+test "a batch sheet keeps the sheet's name in its title" with scenarios {
+  stdout = """
+    Peel OR-7
+
+    To make 30 g after drying, weigh out:
+      Peel OR-7  100.00 g
+
+    Allergens: SULPHITES
+
+    """
+  expect_run(stockroom, "'peel or-7' a.tea --batch 30g", CommandResult { stdout })
+}
+
 test "a bad label line is reported, and a good one defines no name" with scenarios {
   assam = "ingredient Assam\n  label Black tea\n"
   (rest, blend, error) = each(

@@ -14,7 +14,9 @@ pub data Part { item: Size, amount: Nat, is_dried: Bool } where not amount.is_ze
 
 pub type Parts = List<Part> where it.size > 0
 pub type Contents = ingredient(Ingredient) | blend(Parts)
-pub data Item { name: Text, place: Place, contents: Contents }
+
+// `number` counts the definitions before this one on the sheets.
+pub data Item { name: Text, place: Place, number: Int, contents: Contents }
 
 // An ingredient has no parts.
 pub fn Item.parts(self) -> [Part] {
@@ -100,7 +102,7 @@ pub fn link(definitions: [Definition]) -> Book {
   }
 
   prove every n in 0..definitions.size { positions[n] < order.size and order[positions[n]] == n }
-  items = order.map(number => to_item(definitions[number], uses[number], positions))
+  items = order.map(number => to_item(definitions[number], number, uses[number], positions))
   proof all_linked(definitions, uses, order, positions, items)
   book = Book { items }
   proof no_fault(book, definitions)
@@ -200,15 +202,15 @@ fn circular_recipe(definitions: [Definition], uses: [List<Int>], circle: List<u3
   Problem { place: portions[closing].place, message }
 }
 
-fn to_item(definition: Definition, uses: [Int], positions: [Size]) -> Item {
+fn to_item(definition: Definition, number: Int, uses: [Int], positions: [Size]) -> Item {
   claim is_renumbered(result, definition, uses, positions)
 
   contents: Contents = match definition.body {
     :ingredient(ingredient) => :ingredient(ingredient)
-    :blend(portions) => :blend(to_parts(portions, uses.map(number => positions[number])))
+    :blend(portions) => :blend(to_parts(portions, uses.map(used => positions[used])))
   }
 
-  Item { name: definition.name, place: definition.place, contents }
+  Item { name: definition.name, place: definition.place, number, contents }
 }
 
 fn to_parts(portions: [Portion], items: [Size]) -> List<Part> {

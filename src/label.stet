@@ -1,7 +1,7 @@
 // Decides what a label says: which ingredients it lists, in what order and with what percentages.
 import big { Nat }
 import ./book { Book, Item, nothing_left }
-import ./naming { key_of }
+import ./naming { is_same_name, key_of }
 import ./nesting
 import ./numbers { Percent, hundred_percent }
 import ./sheet { Problem }
@@ -11,7 +11,8 @@ import ./weights { dried_weight }
 // A share of the finished blend, in tenths of a percent.
 pub type Tenths = Int where 0 <= it <= 1000
 
-// `item` is the ingredient's position in the book.
+// A row has all the ingredients that go by one name. `item` is the position in the book of the one
+// whose spelling it shows.
 pub data Entry { item: Size, name: Text, share: Tenths }
 
 pub data Label {
@@ -26,6 +27,13 @@ pub data Label {
 spec fn name_for(book: Book, item: Int) -> Str {
   found = book.items.get(item) else return ""
   if found.contents is :ingredient(raw) and raw.label is some(name) { name } else { found.name }
+}
+
+// The dried weight of all that goes by a name on the label.
+spec fn weight_named(book: Book, root: Int, name: Str) -> Int {
+  range_list(0, book.items.size).sum(item => {
+    if is_same_name(name_for(book, item), name) { dried_weight(book, root, item) } else { 0 }
+  })
 }
 
 spec fn finished_weight(book: Book, root: Int) -> Int {
@@ -53,7 +61,7 @@ pub fn make(book: Book, root: Size, cutoff: Percent) -> Label {
   claim if succeeds {
     result.is_shortened == any item in 0..book.items.size {
       dried_weight(book, root, item) > 0
-        and not reaches_cutoff(dried_weight(book, root, item), finished, cutoff)
+        and not reaches_cutoff(weight_named(book, root, name_for(book, item)), finished, cutoff)
     }
   }
 
@@ -69,36 +77,37 @@ pub fn make(book: Book, root: Size, cutoff: Percent) -> Label {
     every at in 1..result.allergens.size { result.allergens[at - 1] < result.allergens[at] }
   }
 
-  // An ingredient is listed once if it reaches the cutoff, and otherwise not at all.
+  // A name is listed once if all that goes by it reaches the cutoff, and otherwise not at all.
   claim if succeeds {
     every item in 0..book.items.size {
-      result.entries.count(entry => entry.item == item)
-        == if reaches_cutoff(dried_weight(book, root, item), finished, cutoff) { 1 } else { 0 }
+      name = name_for(book, item)
+      result.entries.count(entry => is_same_name(entry.name, name))
+        == if reaches_cutoff(weight_named(book, root, name), finished, cutoff) { 1 } else { 0 }
     }
   }
 
-  // Each has its own label name and its own share of the finished weight.
+  // Each row has an ingredient's label name, and that name's share of the finished weight.
   claim if succeeds {
     every entry in result.entries {
       entry.item < book.items.size
         and entry.name == name_for(book, entry.item)
-        and is_nearest_tenth(entry.share, dried_weight(book, root, entry.item), finished)
+        and is_nearest_tenth(entry.share, weight_named(book, root, entry.name), finished)
     }
   }
 
   // The heaviest comes first.
   claim if succeeds {
     every at in 1..result.entries.size {
-      dried_weight(book, root, result.entries[at - 1].item)
-        >= dried_weight(book, root, result.entries[at].item)
+      weight_named(book, root, result.entries[at - 1].name)
+        >= weight_named(book, root, result.entries[at].name)
     }
   }
 
   // Equal weights go by name.
   claim if succeeds {
     every at in 1..result.entries.size {
-      if dried_weight(book, root, result.entries[at - 1].item)
-          == dried_weight(book, root, result.entries[at].item) {
+      if weight_named(book, root, result.entries[at - 1].name)
+          == weight_named(book, root, result.entries[at].name) {
         key_of(result.entries[at - 1].name) <= key_of(result.entries[at].name)
       }
     }
@@ -115,12 +124,13 @@ pub fn make(book: Book, root: Size, cutoff: Percent) -> Label {
   if total.is_zero() { fail nothing_left(blend, blend.place) }
 
   prove total.value() == finished
-  listed = listed_items(book, dried, total, cutoff)
+  merged = merge_by_name(book, dried)
+  listed = listed_items(book, merged, total, cutoff)
   Label {
     title: label_name(blend),
-    entries: to_entries(book, listed, dried, total),
+    entries: to_entries(book, listed, merged, total),
     cutoff,
-    is_shortened: listed.size < dried.count(weight => not weight.is_zero()),
+    is_shortened: listed.size < merged.count(weight => not weight.is_zero()),
     allergens: nesting.allergens(book, root),
   }
 }
@@ -128,6 +138,31 @@ pub fn make(book: Book, root: Size, cutoff: Percent) -> Label {
 fn label_name(item: Item) -> Str {
   :ingredient(raw) = item.contents else return item.name
   raw.label else item.name
+}
+
+// Of the items that have some weight and go by the same name, the first on the sheets gets the
+// weight of them all, and the others get none.
+fn merge_by_name(book: Book, take dried: List<Nat>) -> List<Nat> {
+  require dried.size == book.items.size
+
+  var merged = dried, holders = Map<Text, Size>()
+  for at, item in book.items {
+    if merged[at].is_zero() { continue }
+    edit holder = holders.get_or_insert(spelling.key(label_name(item)), at)
+    if holder == at { continue }
+
+    (first, later) = if book.items[holder].number < item.number {
+      (holder, at)
+    } else {
+      (at, holder)
+    }
+
+    merged[first] = merged[first].add(merged[later])
+    merged[later] = Nat.zero()
+    holder = first
+  }
+
+  merged
 }
 
 fn to_entries(book: Book, listed: [Size], dried: [Nat], total: Nat) -> List<Entry> {

@@ -65,3 +65,45 @@ test "a blend that dries away completely has no label" {
     message: "nothing is left of \"Top\" after drying",
   }
 }
+
+const lots = """
+  ingredient Lot 1
+    label Black tea
+  ingredient Lot 2
+    label BLACK  te\u{ad}a
+    loss 50%
+    allergens soy
+  ingredient Lot 3
+    label black tea
+  """
+
+test "ingredients that share a label name are one row, and each keeps its own loss" {
+  label = label_of("3 g Lot 1\n4 g Nut\n2 g Lot 2\ndried 2 g Mix\nblend Mix\n1 g Lot 2\n{lots}")
+  expect label.summary() == "Black tea 600, Nut 400" and not label.is_shortened
+  expect label.allergens == ["SOY", "TREE NUTS"]
+}
+
+test "ingredients that share a label name meet the cutoff together" {
+  lines = "98 g Nut\n1 g Lot 1\n1 g Lot 3\n{lots}"
+  (kept, dropped) = (label_of(lines, "2%"), label_of(lines, "2.000001%"))
+  expect kept.summary() == "Nut 980, Black tea 20" and not kept.is_shortened
+  expect dropped.summary() == "Nut 980" and dropped.is_shortened
+}
+
+test "a label name joins an ingredient of that name, unless that one goes by another" {
+  lines = "1 g Tea\n2 g Lot\n7 g Leaf\ningredient Lot\nlabel Tea\ningredient Leaf\nlabel Lot"
+  expect label_of(lines).summary() == "Lot 700, Tea 300"
+}
+
+test "a label name may be a blend's name" {
+  expect label_of("1 g Lot\n3 g Mix\nblend Mix\n1 g Tea\ningredient Lot\nlabel Mix").summary()
+    == "Tea 750, Mix 250"
+}
+
+test "a shared row is spelled as the first on the sheets that has some dried weight in it" {
+  lines = each("1 g Lot 1\n9 g Lot 3", "9 g Lot 3\n1 g Lot 1")
+  expect label_of("{lines}\n{lots}").summary() == "Black tea 1000"
+  expect label_of("1 g Lot 3\n1 g Dew\ningredient Dew\nlabel Black Tea\nloss 100%\n{lots}")
+      .summary()
+    == "black tea 1000"
+}

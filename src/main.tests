@@ -522,6 +522,15 @@ test "a batch sheet matches the model's" (job: Job, order: Order) with scenarios
   with_tool(() => { expect run_job(job, job.sheets(), order) == expected })
 }
 
+test "a batch sheet is the same with or without label lines" (job: Job, order: Order)
+    with scenarios {
+  bare = job.without_label_lines()
+  with_tool(() => {
+    (run, bare_run) = (run_job(job, job.sheets(), order), run_job(bare, bare.sheets(), order))
+    expect run == bare_run
+  })
+}
+
 test "a mistake in a drawn recipe gives its own error, at its own line, and no label" (
   job: Job,
   mistake: Mistake,

@@ -4,6 +4,7 @@ import ./model { Job, sheet_names }
 table Malformed | line: Str             | message: Str {
   keyword       | "alergens milk"       | "expected `ingredient`, `label`, `loss`, `allergens`, `blend` or a line like `20 g Ginger`"
   no_name       | "blend"               | "the name is missing"
+  no_label_name | "label"               | "the name is missing"
   unit          | "5 oz almond"         | "expected a number with at most 6 decimals, then mg, g or kg, then a name"
   zero          | "0.0 kg almond"       | "a weight has to be more than 0"
   loss          | "loss 100.1%"         | "expected a loss from 0% to 100%, with at most 6 decimals, such as 4.5%"
@@ -16,6 +17,7 @@ pub type Mistake =
   | malformed(Malformed, line: u8)
   | unknown_name(blend: u8, line: u8)
   | loss_in_blend(blend: u8, line: u8)
+  | label_in_blend(blend: u8, line: u8)
   | empty_blend(before_blend: u8)
   | defined_again(blend: u8, sheet: u8)
   | circle(blend: u8, line: u8, outer: u8)
@@ -45,6 +47,10 @@ pub fn spoil(job: Job, mistake: Mistake) -> Spoiled {
     :loss_in_blend(blend, line) => {
       spot = add_to_blend(edit sheets, Int(blend) % count, line, "loss 5%")
       [spot.error("`loss` belongs under an `ingredient` line")]
+    }
+    :label_in_blend(blend, line) => {
+      spot = add_to_blend(edit sheets, Int(blend) % count, line, "label Tea")
+      [spot.error("`label` belongs under an `ingredient` line")]
     }
     :empty_blend(before_blend) => {
       spot = heading(sheets, Int(before_blend) % count)

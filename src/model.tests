@@ -1,6 +1,7 @@
 // A slow model of the whole command, which main.tests compares with the real one. It writes drawn
 // recipes out as sheets, and works out their label or batch sheet by following every way down, in
 // plain fractions. It calls none of the program's code.
+import arrays
 import big { Nat }
 
 data Fraction { top: Nat, bottom: Nat }
@@ -53,7 +54,7 @@ fn decimal_text(millionths: Int) -> Text {
   text.trim_suffix(".")
 }
 
-// There are few names, so that branches often meet. They're in the order that breaks a tie.
+// There are few names, so that branches often meet.
 table Raw | title: Str   | usual_loss: Int | allergens: Str {
   almond  | "almond"     | 0               | "NUTS"
   apple   | "Apple bits" | 80              | ""
@@ -61,6 +62,16 @@ table Raw | title: Str   | usual_loss: Int | allergens: Str {
   rum     | "Rum"        | 100             | "SULPHITES"
   tea     | "tea no. 5"  | 0               | ""
   yogurt  | "YOGURT"     | 7               | "MILK"
+}
+
+// Label names often meet too: each other, in two spellings, an ingredient's name and a blend's.
+table Alias | title: Str          | written: Str {
+  black     | "Black tea"         | "Black tea"
+  shouted   | "BLACK TEA"         | " BLACK \t TEA "
+  fudge     | "Fudge"             | "Fudge"
+  rum       | "Rum"               | "Rum"
+  mix       | "mix 0"             | "mix 0"
+  zest      | "zest of an orange" | "zest of an orange"
 }
 
 table Unit | milligrams: Int {
@@ -102,7 +113,7 @@ type Lines = List<Line> where 1 <= it.size <= 4
 data Recipe { lines: Lines, sheet: Sheet }
 pub const max_recipes = 5
 type Recipes = List<Recipe> where 1 <= it.size <= max_recipes
-data Stock { loss: FinePercent?, sheet: Sheet }
+data Stock { loss: FinePercent?, alias: Alias?, alias_line: u8, sheet: Sheet }
 
 // The last two are as close to an ingredient's share as a cutoff can be written.
 type Cutoff = whole(WholePercent) | fine(FinePercent) | just_keeps(Raw) | just_drops(Raw)
@@ -116,6 +127,13 @@ pub data Job { recipes: Recipes, stock: [Stock; 6], cutoff: Cutoff, drying: Dryi
 fn Job.top(self) -> Int { @recipes.size - 1 }
 
 fn Job.loss(self, raw: Raw) -> Int { @stock[Int(raw)].loss else raw.usual_loss * million }
+
+// What the label calls an ingredient.
+fn Job.name(self, raw: Raw) -> Str { @stock[Int(raw)].alias?.title else raw.title }
+
+pub fn Job.without_label_lines(self) -> Job {
+  Job { ..self, stock: arrays.map(@stock, stock => Stock { ..stock, alias: none }) }
+}
 
 // Returns every ingredient in what a line of the blend `outer` names.
 fn Job.raws_in(self, outer: Int, line: Line) -> List<Raw> {
@@ -158,11 +176,15 @@ pub fn Job.sheets(self) -> List<List<Text>> {
   }
 
   for raw in Raw.all {
-    edit sheet = sheets[@stock[Int(raw)].sheet]
-    sheet.push("ingredient {raw.title}")
-    sheet.push("# allergens celery")
-    if not raw.allergens.is_empty() { sheet.push("allergens {raw.allergens.lower_ascii()}") }
-    if @loss(raw) > 0 { sheet.push("loss {decimal_text(@loss(raw))}%") }
+    stock = @stock[Int(raw)]
+    var lines: List<Text> = ["ingredient {raw.title}", "# allergens celery"]
+    if not raw.allergens.is_empty() { lines.push("allergens {raw.allergens.lower_ascii()}") }
+    if @loss(raw) > 0 { lines.push("loss {decimal_text(@loss(raw))}%") }
+    if stock.alias is some(alias) {
+      lines.insert(1 + Int(stock.alias_line) % lines.size, "label {alias.written}")
+    }
+
+    sheets[stock.sheet].append(lines)
   }
 
   sheets
@@ -194,17 +216,27 @@ fn Job.dried_from(self, number: Int) -> List<Fraction> {
   sums
 }
 
-// Returns the share of each ingredient that's left after drying, heaviest first.
-fn Job.shares(self) -> List<(Raw, Fraction)> {
+// Returns the share of each name that's left after drying, heaviest first and then by name. Each is
+// spelled as it first is on the sheets.
+fn Job.shares(self) -> List<(Text, Fraction)> {
   weights = @dried_from(@top())
-  var dried = Raw.all.map(raw => (raw, weights[Int(raw)])).filter(pair => not pair.1.top.is_zero())
+  left = Raw.all.filter(raw => not weights[Int(raw)].top.is_zero())
+  var dried = List<(Text, Fraction)>()
+  for raw in left.sorted_by(raw => @stock[Int(raw)].sheet) {
+    alike = left.filter(other => @name(other).equals_no_case_ascii(@name(raw)))
+    if not dried.any(pair => pair.0.equals_no_case_ascii(@name(raw))) {
+      dried.push((@name(raw), sum_of(alike.map(other => weights[Int(other)]))))
+    }
+  }
+
+  dried.sort_by(pair => pair.0.lower_ascii())
   dried.sort_with((a, b) => b.1.is_below(a.1))
-  dried.map(((raw, weight)) => (raw, weight.over(sum_of(weights))))
+  dried.map(((name, weight)) => (name, weight.over(sum_of(weights))))
 }
 
 fn Job.share_rounded_down(self, raw: Raw) -> Int {
   if @empty_jar() is not none { return 0 }
-  (_, share) = @shares().first_where(pair => pair.0 == raw) else return 0
+  (_, share) = @shares().first_where(pair => pair.0.equals_no_case_ascii(@name(raw))) else return 0
   share.times(fraction(100 * million, 1)).floor()
 }
 
@@ -238,7 +270,7 @@ pub fn Job.label(self) -> Text {
   (shares, cutoff) = (@shares(), @cutoff_millionths())
   rows = shares
     .filter(((_, share)) => not share.is_below(fraction(cutoff, 100 * million)))
-    .map(((raw, share)) => (raw.title, percentage(share)))
+    .map(((name, share)) => (name, percentage(share)))
   name_width = rows.map(row => row.0.size).max() else 0
   share_width = rows.map(row => row.1.size).max() else 0
   var text = "mix {@top()}\n\nIngredients, by dried weight:\n"

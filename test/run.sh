@@ -46,6 +46,17 @@ sed 's/^[0-9]/dried &/' wide.tea > dried.tea
 "$PROGRAM" Wide dried.tea --batch 5kg > out
 awk '/ g dried$/ { print $1 }' out | cmp - expected
 
+# The same, with each label name shared by a light ingredient and a heavy one. Every pair weighs the
+# same, so the label goes by name. The batch sheet doesn't change.
+awk '{ print } /^ingredient/ {
+  i = substr($2, 2) + 0
+  printf "label N%05d\n", i <= 50000 ? i : 100001 - i
+}' dried.tea > named.tea
+"$PROGRAM" Wide named.tea --batch 5kg | cmp - out
+"$PROGRAM" Wide named.tea > out
+awk 'BEGIN { for (i = 1; i <= 50000; i++) printf "N%05d\n", i }' > expected
+awk '/^  / { print $1 }' out | cmp - expected
+
 # 200 levels, each weighed both ways, get a second of CPU time. awk works out the label from the
 # bottom up, in floats.
 awk 'BEGIN {

@@ -30,6 +30,15 @@ pub type Book { pub readonly items: List<Item> }
   where every at, item in items {
     every part in item.parts() { part.item < at }
   }
+  claim has_no_name_twice(@items)
+
+pub spec fn has_no_name_twice(items: [Item]) -> Bool {
+  opaque
+
+  every a in 0..items.size {
+    every b in 0..items.size { a == b or not is_same_name(items[a].name, items[b].name) }
+  }
+}
 
 pub fn Book.find(self, name: Str) -> Size? {
   claim if result is some(at) {

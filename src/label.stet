@@ -145,6 +145,11 @@ fn label_name(item: Item) -> Str {
 fn merge_by_name(book: Book, take dried: List<Nat>) -> List<Nat> {
   require dried.size == book.items.size
 
+  // No two items have the same name of their own, so it takes a label name to make a pair.
+  if not book.items.any(item => item.contents is :ingredient(raw) and raw.label is not none) {
+    return dried
+  }
+
   var merged = dried, holders = Map<Text, Size>()
   for at, item in book.items {
     if merged[at].is_zero() { continue }

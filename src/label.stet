@@ -1,6 +1,8 @@
 // Decides what a label says: which ingredients it lists, in what order and with what percentages.
+part proofs/label
+
 import big { Nat }
-import ./book { Book, Item, nothing_left }
+import ./book { Book, Item, has_no_name_twice, nothing_left }
 import ./naming { is_same_name, key_of }
 import ./nesting
 import ./numbers { Percent, hundred_percent }
@@ -124,13 +126,30 @@ pub fn make(book: Book, root: Size, cutoff: Percent) -> Label {
   if total.is_zero() { fail nothing_left(blend, blend.place) }
 
   prove total.value() == finished
+  spec unmerged = dried
   merged = merge_by_name(book, dried)
+  proof names_are_held(book, root, unmerged, merged)
   listed = listed_items(book, merged, total, cutoff)
+  entries = to_entries(book, listed, merged, total)
+  prove every item in 0..book.items.size {
+    name = name_for(book, item)
+    entries.count(entry => is_same_name(entry.name, name))
+      == if reaches_cutoff(weight_named(book, root, name), finished, cutoff) { 1 } else { 0 }
+  } by {
+    is_listed_once(book, root, unmerged, merged, entries, finished, cutoff, name_for(book, item))
+  }
+
+  is_shortened = listed.size < merged.count(weight => not weight.is_zero())
+  prove is_shortened == any weight in merged {
+    weight.value() > 0 and not reaches_cutoff(weight.value(), finished, cutoff)
+  }
+
+  proof is_cut_short(book, root, merged, finished, cutoff)
   Label {
     title: label_name(blend),
-    entries: to_entries(book, listed, merged, total),
+    entries,
     cutoff,
-    is_shortened: listed.size < merged.count(weight => not weight.is_zero()),
+    is_shortened,
     allergens: nesting.allergens(book, root),
   }
 }
@@ -144,27 +163,43 @@ fn label_name(item: Item) -> Str {
 // weight of them all, and the others get none.
 fn merge_by_name(book: Book, take dried: List<Nat>) -> List<Nat> {
   require dried.size == book.items.size
+  spec given = old dried
+  claim is_merged(book, given, result, given.size)
 
   // No two items have the same name of their own, so it takes a label name to make a pair.
   if not book.items.any(item => item.contents is :ingredient(raw) and raw.label is not none) {
+    proof already_merged(book, given, given.size)
     return dried
   }
 
   var merged = dried, holders = Map<Text, Size>()
   for at, item in book.items {
-    if merged[at].is_zero() { continue }
-    edit holder = holders.get_or_insert(spelling.key(label_name(item)), at)
-    if holder == at { continue }
+    invariant is_merged(book, given, merged, at)
+    invariant are_holders(book, holders, merged, at)
 
-    (first, later) = if book.items[holder].number < item.number {
-      (holder, at)
-    } else {
-      (at, holder)
+    if merged[at].is_zero() {
+      proof passes_over(book, given, merged, at)
+      continue
     }
 
-    merged[first] = merged[first].add(merged[later])
-    merged[later] = Nat.zero()
-    holder = first
+    key = spelling.key(label_name(item))
+    prove key == key_for(book, at)
+    if holders.get(key) is some(holder) {
+      spec before = merged
+      (first, later) = if book.items[holder].number < item.number {
+        (holder, at)
+      } else {
+        (at, holder)
+      }
+
+      merged[first] = merged[first].add(merged[later])
+      merged[later] = Nat.zero()
+      proof joins(book, given, before, merged, holder, at, first)
+      holders[key] = first
+    } else {
+      proof passes_over(book, given, merged, at)
+      holders[key] = at
+    }
   }
 
   merged

@@ -193,9 +193,6 @@ proof fn is_listed_once(
     }
   } else {
     nothing_named(book, dried, key_of(name), dried.size)
-    prove weight_named(book, root, name) == 0
-    prove every entry in entries { not is_same_name(entry.name, name) }
-    count_range(entries, entry => is_same_name(entry.name, name))
   }
 }
 

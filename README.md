@@ -51,6 +51,21 @@ A sheet is UTF-8 text, with ingredients and blends in any order.
   A dried line is a mistake if every ingredient in what it names has a loss of 100%.
 - A number has at most 6 decimals. Indentation, blank lines and the case of a name don't matter.
 
+## Label names
+If the stockroom's name isn't the one that a customer knows, give the ingredient a `label` line,
+anywhere among its `loss` and `allergens` lines:
+
+    ingredient Assam TGFOP lot 2291
+      label Black tea
+      loss 3%
+
+- A label then calls it Black tea, at any depth, and in the title if it's named in place of a blend.
+  Without a `label` line, an ingredient goes by its own name.
+- **Ingredients that go by the same name are one row.** Two lots of black tea each take their own
+  loss, and are added up before the order and the cutoff.
+- Batch sheets, blend lines, the command line and errors keep to the sheet's names.
+- A `label` line is a mistake if it has no name, is an ingredient's second, or isn't under one.
+
 ## Batch sheets
 `--batch 5kg` prints, in place of the label, what to weigh out to have that much after drying:
 
@@ -101,9 +116,9 @@ read, and 3 if the label couldn't be written.
 
 ## What's proved
 These hold for any sheets, from the bytes that are read to the text that's printed:
-- Every allergen, loss and weight gets from its line to its own ingredient or blend, with nothing
-  dropped or added. Numbers and units are read exactly, and each line of a blend is linked to the
-  definition that it names, as plain or as dried.
+- Every allergen, label name, loss and weight gets from its line to its own ingredient or blend, with
+  nothing dropped or added. Numbers and units are read exactly, and each line of a blend is linked to
+  the definition that it names, as plain or as dried.
 - When an allergen is tidied, nothing visible in it is lost, added or moved, and its words are neither
   joined nor split. It's then put into capitals, and printed as it is.
 - The allergens on a label or a batch sheet are exactly those of the ingredients in the blend, at any
@@ -118,10 +133,13 @@ These hold for any sheets, from the bytes that are read to the text that's print
   Each is rounded up to the next 0.01 g. The heaviest comes first, and ties go by name, then plain
   before dried. The text has the title, the weight as typed, those rows, the allergens and nothing
   else.
-- An ingredient that has some dried weight and reaches the cutoff is listed once, and nothing else is
-  listed. The heaviest comes first, equal weights go by name, and each percentage is the nearest tenth.
+- A label calls an ingredient by its label name if it has one, and otherwise by its own, in its rows
+  and its title. A batch sheet's rows and title have the sheet's names.
+- A name's weight on a label is that of all the ingredients that go by it. A name that has some dried
+  weight and reaches the cutoff is listed once, and nothing else is listed. The heaviest comes first,
+  equal weights go by name, and each percentage is the nearest tenth.
 - Without `--batch`, what's printed is the label of the blend and the cutoff that were asked for, from
-  all the sheets that were given. It has the title, a row for each listed ingredient in order with its
+  all the sheets that were given. It has the title, a row for each listed name in order with its
   percentage, a note if the cutoff left something off, the allergens, and nothing else.
 - A malformed or misplaced line, a name that's defined twice, an empty blend or an unknown name is
   refused, with exit code 1 and no label. The error has the file and the number of a line that's at
@@ -152,11 +170,13 @@ allergen is put into capitals, and when two spellings are the same name.
   src/spelling.stet, and the proofs take it as it is.
 - The wording of each error, the names that it gives for a circle, which of the other mistakes is
   reported if there are several, and the exact errors for a bad command line or an unreadable sheet.
+- That a whole batch sheet is the same with or without the `label` lines.
+- Which spelling a row gets, if its ingredients spell their shared name differently.
 - How the columns line up, and how the cutoff's number is written in the note.
 
 The tests compare labels and batch sheets with a slow model, on drawn recipes that are spread over
-three sheets, with plain and dried lines, mixed units, decimals, any losses, and cutoffs right at an
-ingredient's share. They put mistakes and circles into those recipes and expect the exact error. They
-check that mixing a batch sheet's exact weights gives the label's proportions. They also run the built
-program on 20,000 levels of nesting, on 100,000 ingredients, and on 200 levels that are weighed both
-ways, which get a second.
+three sheets, with plain and dried lines, mixed units, decimals, any losses, label names that clash,
+and cutoffs right at an ingredient's share. They put mistakes and circles into those recipes and expect
+the exact error. They check that mixing a batch sheet's exact weights gives the label's proportions.
+They also run the built program on 20,000 levels of nesting, on 100,000 ingredients with and without
+label names, and on 200 levels that are weighed both ways, which get a second.

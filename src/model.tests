@@ -1,7 +1,6 @@
 // A slow model of the whole command, which main.tests compares with the real one. It writes drawn
 // recipes out as sheets, and works out their label or batch sheet by following every way down, in
 // plain fractions. It calls none of the program's code.
-import arrays
 import big { Nat }
 
 data Fraction { top: Nat, bottom: Nat }
@@ -132,7 +131,9 @@ fn Job.loss(self, raw: Raw) -> Int { @stock[Int(raw)].loss else raw.usual_loss *
 fn Job.name(self, raw: Raw) -> Str { @stock[Int(raw)].alias?.title else raw.title }
 
 pub fn Job.without_label_lines(self) -> Job {
-  Job { ..self, stock: arrays.map(@stock, stock => Stock { ..stock, alias: none }) }
+  var bare = self
+  for edit stock in bare.stock { stock.alias = none }
+  bare
 }
 
 // Returns every ingredient in what a line of the blend `outer` names.

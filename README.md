@@ -115,68 +115,82 @@ read, and 3 if the label couldn't be written.
   | 1,000 nested both ways, in whole grams | 4 s | 600 MB |
 
 ## What's proved
-These hold for any sheets, from the bytes that are read to the text that's printed:
+These hold for any sheets, from the bytes that are read to the text that's printed, apart from the
+jobs under "Only tested".
+
+**Reading the sheets**
 - Every allergen, label name, loss and weight gets from its line to its own ingredient or blend, with
   nothing dropped or added. Numbers and units are read exactly, and each line of a blend is linked to
   the definition that it names, as plain or as dried.
-- When an allergen is tidied, nothing visible in it is lost, added or moved, and its words are neither
-  joined nor split. It's then put into capitals, and printed as it is.
-- The allergens on a label or a batch sheet are exactly those of the ingredients in the blend, at any
-  depth and inside any dried mix, whatever their weights and the cutoff. The text ends with all of
-  them, sorted and once each.
+- Nothing visible in an allergen is lost, added or moved, and its words are neither joined nor split.
+  It's printed in capitals.
+
+**Allergens and weights**
+- The allergens on a label or a batch sheet are exactly those that the sheets give for the blend's
+  ingredients, at any depth and inside any dried mix, whatever their weights and the cutoff. They're
+  printed last, sorted and once each.
 - An ingredient's weight is the sum of what every branch calls for. A plain weight has its loss taken
   off once, and a dried line keeps all its weight, however deep it's nested. Expanding a blend loses
   no weight, even to rounding, and adds none.
-- Before rounding, a batch sheet's weights dry to exactly the batch that was asked for. The label's
-  weights are in proportion to those same weights, with each dried mix divided among its ingredients.
-- A batch sheet has one row for each plain weight and each dried one, however small, and no other.
-  Each is rounded up to the next 0.01 g. The heaviest comes first, and ties go by name, then plain
-  before dried. The text has the title, the weight as typed, those rows, the allergens and nothing
-  else.
+
+**Labels**
 - A label calls an ingredient by its label name if it has one, and otherwise by its own, in its rows
-  and its title. A batch sheet's rows and title have the sheet's names.
-- A name's weight on a label is that of all the ingredients that go by it. A name that has some dried
-  weight and reaches the cutoff is listed once, and nothing else is listed. The heaviest comes first,
-  equal weights go by name, and each percentage is the nearest tenth.
-- Without `--batch`, what's printed is the label of the blend and the cutoff that were asked for, from
-  all the sheets that were given. It has the title, a row for each listed name in order with its
-  percentage, a note if the cutoff left something off, the allergens, and nothing else.
+  and its title.
+- Ingredients that go by the same name are added up. A name that has some dried weight and reaches
+  the cutoff is listed once, and nothing else is listed. The heaviest comes first, equal weights go
+  by name, and each percentage is the nearest tenth.
+- A label that's printed is for the blend and the cutoff that were asked for, from all the sheets that
+  were given. It has the title, those rows, a note if the cutoff left something off, the allergens,
+  and nothing else.
+
+**Batch sheets**
+- Before rounding, a batch sheet's weights dry to exactly the batch that was asked for, in the label's
+  proportions.
+- There's one row for each thing to weigh out, however little, with plain and dried weights apart.
+  Each is rounded up to 0.01 g. The heaviest comes first, and ties go by name, then plain before dried.
+- A batch sheet has the title, the batch's weight as typed, those rows, the allergens and nothing
+  else. Its rows and its title have the sheet's names, and not the label names.
+
+**Mistakes**
 - A malformed or misplaced line, a name that's defined twice, an empty blend or an unknown name is
   refused, with exit code 1 and no label. The error has the file and the number of a line that's at
-  fault, and for a malformed or misplaced line, that's the first on its sheet.
+  fault. A malformed or misplaced line that's reported is the first such line on its sheet.
 - If the sheets have none of those mistakes and no circle, the first dried line of which nothing is
   left is refused in the same way.
-- All other sheets without a circle are accepted. A blend that they define then gets its label or its
-  batch sheet, unless it dries away completely.
-- An unknown blend or a sheet that can't be read never ends with exit code 0. A batch that's malformed
-  or 0 never gets a batch sheet or a label.
+- All other sheets without a circle pass the checks, and a label or a batch sheet can be made for any
+  blend that they define, unless it dries away completely.
+- An unknown blend or a sheet that can't be read never ends with exit code 0. A `--batch` weight that's
+  malformed or 0 never gets a batch sheet or a label.
 
 What a line means, and what counts as a mistake, is written out for the proofs in src/syntax.stet,
 src/naming.stet and the spec functions of src/numbers.stet.
 
-**Checked on every run.** A library puts the blends in order, and its answer is checked both ways:
-that no circular recipe gets as far as being expanded, and that a circle which it reports is real.
-Given those checks, it's proved that a circle is refused, at one of its own lines. A library also
-finds the factor that shortens a dried mix's fraction, and it's checked that this leaves no remainder.
-
-**Where the proofs stop.** They don't rule out a crash or running out of memory. They rely on Stet's
-libraries to read files, write the output, split the command line into options and a line into
-words, and for what Unicode says: what a space, a control character or an invisible one is, how an
-allergen is put into capitals, and when two spellings are the same name.
+**Checked on every run.** A library looks for circular recipes. The program checks that it missed none,
+and that any which it reports is real. Given those checks, it's proved that a circle is refused, at one
+of its own lines. Another library helps to reduce fractions, and that's checked to be exact. If a check
+failed, the program would crash and print no label.
 
 **Only tested:**
-- Those jobs of the libraries.
-- Making the key that names are compared by, and spotting a comma inside an allergen. That's in
-  src/spelling.stet, and the proofs take it as it is.
-- The wording of each error, the names that it gives for a circle, which of the other mistakes is
-  reported if there are several, and the exact errors for a bad command line or an unreadable sheet.
+- Which names count as the same, and which of two names comes first in a tie. Every rule above that
+  matches, merges or sorts names relies on this.
+- That the command never refuses good sheets, or blames the wrong line, by passing the wrong sheets or
+  the wrong blend from one step to the next. It's proved to pass the right ones whenever it prints a
+  label or a batch sheet.
 - That a whole batch sheet is the same with or without the `label` lines.
 - Which spelling a row gets, if its ingredients spell their shared name differently.
+- Spotting a comma inside an allergen, or a bracket that's left open.
+- The wording of each error, the names that it gives for a circle, which mistake is reported if there
+  are several (except as above), and the exact errors for a bad command line or an unreadable sheet.
 - How the columns line up, and how the cutoff's number is written in the note.
+- What Stet's libraries do: reading files, writing the output, splitting the command line into options
+  and a line into words, making capitals, and telling what's a space, a control character or an
+  invisible one.
 
-The tests compare labels and batch sheets with a slow model, on drawn recipes that are spread over
-three sheets, with plain and dried lines, mixed units, decimals, any losses, label names that clash,
-and cutoffs right at an ingredient's share. They put mistakes and circles into those recipes and expect
-the exact error. They check that mixing a batch sheet's exact weights gives the label's proportions.
-They also run the built program on 20,000 levels of nesting, on 100,000 ingredients with and without
-label names, and on 200 levels that are weighed both ways, which get a second.
+The proofs also don't rule out a crash or running out of memory.
+
+The tests compare labels and batch sheets with a slow, simple model, on random recipes that are spread
+over three sheets. Those have plain and dried lines, mixed units, decimals, any losses, label names that
+clash, and cutoffs right at an ingredient's share. The tests put mistakes and circles into those recipes
+and expect the exact error. They check that mixing a batch sheet's exact weights gives the label's
+proportions. They also run the built program on 20,000 levels of nesting, on 100,000 ingredients with
+and without label names, and on 200 levels that are weighed both ways, which must take under a second.

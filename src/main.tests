@@ -451,6 +451,23 @@ test "a comma inside an allergen gets an error, and not a shuffled label" with s
   })
 }
 
+test "an allergen can't be sorted in behind another's `may contain` or `no`" with scenarios {
+  (certain, qualified) =
+    each(("milk", "may contain peanuts, sesame"), ("peanuts", "no gluten, soy"))
+  truffle = """
+    ingredient Caramel
+      allergens {certain}
+    ingredient Cocoa
+      allergens {qualified}
+    blend Truffle
+      60 g Cocoa
+      40 g Caramel
+    """
+  stderr = "a.tea:4: an allergen can't begin with `may`, `no`, `trace`, `traces` or `free from`: "
+    + "name it first, as in `peanuts (may contain)`\n"
+  expect_run(truffle, "Truffle a.tea", CommandResult { exit_code: 1, stderr })
+}
+
 test "an invisible character can't hide that a name is defined twice" with scenarios {
   stderr = "new.tea:2: \"Praline\u{200b}\" is already defined at old.tea:3\n"
   with_tool(() => {

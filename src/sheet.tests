@@ -208,3 +208,46 @@ test "each allergen is kept whole, or else it has a comma inside and its line is
     expect allergens_of(line) == meant.map(allergen => allergen.upper_ascii())
   }
 }
+
+// The words that would seem to cover the rest of a list, and some that only start like them.
+table Word | text: Str    | is_qualifier: Bool {
+  may      | "may"        | true
+  no       | "no"         | true
+  trace    | "trace"      | true
+  traces   | "traces"     | true
+  free     | "free"       | false
+  from     | "from"       | false
+  fromage  | "fromage"    | false
+  freefrom | "freefrom"   | false
+  mayo     | "mayo"       | false
+  noix     | "noix"       | false
+  tracer   | "tracer"     | false
+  danish   | "nød"        | false
+  accented | "no\u{301}"  | false
+  marked   | "may\u{331}" | false
+  soy      | "soy"        | false
+}
+
+test "an allergen is refused just if it begins with a qualifier, however that's typed" (
+  second: Word?,
+  in_capitals: Bool,
+  place: u8,
+  invisible: u8,
+  is_first: Bool,
+) {
+  first = each(Word.all)
+  gap = each(" ", "\u{a0}\t", ": ", "-", ".", "2")
+  plain = first.text + if second is some(word) { "{gap}{word.text}" } else { "" }
+  invisibles = [""] + joiners + other_invisibles
+  typed = with_inserted(
+    if in_capitals { unicode.upper(plain) } else { plain },
+    invisibles[Int(invisible) % invisibles.size],
+    place,
+  )
+  line = if is_first { "allergens {typed}, milk" } else { "allergens milk, {typed}" }
+  if first.is_qualifier or (first is :free and second is some(:from)) {
+    expect parse("a.tea", "ingredient A\n{line}") fails Problem { place: Place { line: 2, .. }, .. }
+  } else {
+    expect allergens_of(line).size == 2
+  }
+}

@@ -46,6 +46,9 @@
 - A weight of 0, an empty blend, a second `loss` for one ingredient and `allergens none` are mistakes.
 - Every comma on an `allergens` line ends an allergen. One inside brackets or between two digits is a
   mistake, and so is a bracket that's left open.
+- An allergen's first words are compared with `may`, `no`, `trace`, `traces` and `free from` as names
+  are. A word ends at anything but a letter or its accent, so `Traces: soy` and `free-from soy` are
+  mistakes and `noix` isn't. An allergen that begins with a bracket or a quotation mark has no first word.
 - A circle is reported at the line that closes it, with every blend on the way round.
 - Allergens are the blender's own words. They're printed in capitals, once each, sorted by character
   code. Characters that can't be seen are dropped, apart from the two zero-width joiners that some

@@ -42,6 +42,8 @@ A sheet is UTF-8 text, with ingredients and blends in any order.
 - `loss` is the share of an ingredient's weight that disappears in drying, from 0% to 100%. Without
   it, nothing is lost. `allergens` takes names with commas between them, and may be repeated.
   A name can't have a comma inside it, so write `tree nuts (almond and pecan)`.
+- **An allergen can't begin with `may`, `no`, `trace`, `traces` or `free from`,** since that would seem
+  to cover the allergens that are sorted after it. Write `peanuts (may contain)`.
 - A blend's line has a number, a unit (`mg`, `g` or `kg`) and the name of an ingredient or a blend
   from any sheet. An inner blend is scaled to the weight that's asked for, by the sum of its lines as
   they're written.
@@ -96,6 +98,8 @@ read, and 3 if the label couldn't be written.
   say `dried`, its loss comes off again, and nothing warns of it.
 - **An `allergens` line is optional.** If it's forgotten, or lost because the sheet was cut short, the
   label lacks that allergen, and nothing warns of it.
+- **Other wordings and languages for "may contain" aren't caught.** `might contain peanuts` and
+  `sans gluten` are sorted like any allergen, and can seem to cover those that follow.
 - **A point always starts the decimals,** so `1.000 g` is one gram, and not a thousand.
 - **Names that only look alike are different,** such as `Lady's mantle` with a straight apostrophe and
   with a curly one. If both are defined, a blend gets only the allergens of the one that it names.
@@ -178,7 +182,7 @@ failed, the program would crash and print no label.
   label or a batch sheet.
 - That a whole batch sheet is the same with or without the `label` lines.
 - Which spelling a row gets, if its ingredients spell their shared name differently.
-- Spotting a comma inside an allergen, or a bracket that's left open.
+- Spotting a comma inside an allergen, a bracket that's left open, or a first word such as `may`.
 - The wording of each error, the names that it gives for a circle, which mistake is reported if there
   are several (except as above), and the exact errors for a bad command line or an unreadable sheet.
 - How the columns line up, and how the cutoff's number is written in the note.

@@ -281,8 +281,13 @@ const digits_hint = "a comma can't stand between digits: write 0.5 or 1000, or p
 const brackets_hint =
   "an allergen has to close its brackets before any comma, as in `nuts (almond and pecan)`"
 
+const qualifier_hint =
+  "an allergen can't begin with `may`, `no`, `trace`, `traces` or `free from`: "
+    + "name it first, as in `peanuts (may contain)`"
+
 // Allergens are kept in capitals, as the label prints them, so that "Milk" and "milk" are one.
-// The label sorts them, so a comma inside one would scatter its pieces among the others.
+// The label sorts them, so a comma inside one would scatter its pieces among the others, and a
+// "may contain" before one would seem to cover those that land after it.
 fn parse_allergens(place: Place, text: Str) -> List<Text> {
   spec written = syntax.allergens_in(text)
   claim succeeds == syntax.is_allergen_list(text)
@@ -306,6 +311,7 @@ fn parse_allergens(place: Place, text: Str) -> List<Text> {
     invariant every allergen in allergens { syntax.is_allergen(allergen) }
 
     allergen = unicode.nfc(unicode.upper(spelling.tidy(word, keeps_joiners: true)))
+    prove allergen == written[allergens.size]
     key = spelling.key(allergen)
     if key.is_empty() {
       fail Problem { place, message: "an allergen's name is missing" }
@@ -316,6 +322,7 @@ fn parse_allergens(place: Place, text: Str) -> List<Text> {
     }
 
     if spelling.leaves_bracket_open(allergen) { fail Problem { place, message: brackets_hint } }
+    if spelling.begins_with_qualifier(key) { fail Problem { place, message: qualifier_hint } }
 
     allergens.push(allergen)
   }

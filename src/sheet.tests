@@ -142,6 +142,11 @@ test "a malformed list of allergens is refused" {
     == "a.tea:2: if there are no allergens, leave this line out"
 }
 
+test "a qualifier may come after an allergen's name" {
+  expect allergens_of("allergens peanuts (may contain), yellow no. 5, gluten-free from oats")
+    == ["PEANUTS (MAY CONTAIN)", "YELLOW NO. 5", "GLUTEN-FREE FROM OATS"]
+}
+
 test "an open bracket is refused, since the allergens after it would seem to be inside" {
   expect error_in("ingredient A\nallergens {each("nuts (almond", "a) nuts (almond", "a (b (c)")}")
     == "a.tea:2: {brackets_hint}"

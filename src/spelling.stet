@@ -66,6 +66,21 @@ pub fn tidy(text: Str, keeps_joiners: Bool) -> Text {
   tidied
 }
 
+fn is_accent(character: Char) -> Bool { unicode.category(character) is :nonspacing_mark }
+
+fn is_part_of_word(character: Char) -> Bool { unicode.is_letter(character) or is_accent(character) }
+
+// Takes an allergen's key, and tells whether it begins with words that a reader would apply to all
+// the allergens after it.
+pub fn begins_with_qualifier(allergen_key: Str) -> Bool {
+  (first, rest) = unicode.split_prefix_where(allergen_key, is_part_of_word)
+  if first != "free" { return first is "may" | "no" | "trace" | "traces" }
+
+  (_, after_gap) = unicode.split_prefix_where(rest, character => not is_part_of_word(character))
+  (second, _) = unicode.split_prefix_where(after_gap, is_part_of_word)
+  second == "from"
+}
+
 const opening_brackets: List<Char> = ['(', '[', '{', '（']
 const closing_brackets: List<Char> = [')', ']', '}', '）']
 

@@ -84,6 +84,8 @@ pub spec fn is_allergen(allergen: [u8]) -> Bool {
     and key_of(text) != "none"
     and spelling.leaves_bracket_open(text) returns _
     and not spelling.leaves_bracket_open(text)
+    and spelling.begins_with_qualifier(spelling.key(text)) returns _
+    and not spelling.begins_with_qualifier(spelling.key(text))
 }
 
 pub spec fn is_allergen_list(list: [u8]) -> Bool {

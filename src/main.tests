@@ -468,6 +468,25 @@ test "an allergen can't be sorted in behind another's `may contain` or `no`" wit
   expect_run(truffle, "Truffle a.tea", CommandResult { exit_code: 1, stderr })
 }
 
+test "the lines under a commented-out heading don't join the definition above" with scenarios {
+  almond = "ingredient Tea\n#ingredient Almond lot 7\n  label Almond\n  allergens tree nuts\n"
+  old_blend = """
+    ingredient Tea
+    ingredient Mint
+    blend New
+      100 g Tea
+
+    # blend Old
+    # last made in spring
+
+      100 g Mint
+    """
+  (text, blend, line, comment) = each((almond, "Tea", 3, 2), (old_blend, "New", 9, 6))
+  stderr = "a.tea:{line}: this line belongs to nothing, since the comment at line {comment} "
+    + "reads as a commented-out heading\n"
+  expect_run(text, "{blend} a.tea", CommandResult { exit_code: 1, stderr })
+}
+
 test "an invisible character can't hide that a name is defined twice" with scenarios {
   stderr = "new.tea:2: \"Praline\u{200b}\" is already defined at old.tea:3\n"
   with_tool(() => {

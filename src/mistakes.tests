@@ -12,12 +12,21 @@ table Malformed | line: Str             | message: Str {
   control       | "# \u{1b}"            | "this line has a control character (U+001B)"
 }
 
+table Commenting | signs: Str {
+  tight          | "#"
+  spaced         | "# "
+  doubled        | "  ##\t"
+  twice          | "# # "
+  pasted         | "#\u{a0}\u{200b}"
+}
+
 // Each number is wrapped round to the lines or the blends that the job has.
 pub type Mistake =
   | malformed(Malformed, line: u8)
   | unknown_name(blend: u8, line: u8)
   | loss_in_blend(blend: u8, line: u8)
   | label_in_blend(blend: u8, line: u8)
+  | commented_heading(heading: u8, Commenting)
   | empty_blend(before_blend: u8)
   | defined_again(blend: u8, sheet: u8)
   | circle(blend: u8, line: u8, outer: u8)
@@ -52,6 +61,7 @@ pub fn spoil(job: Job, mistake: Mistake) -> Spoiled {
       spot = add_to_blend(edit sheets, Int(blend) % count, line, "label Tea")
       [spot.error("`label` belongs under an `ingredient` line")]
     }
+    :commented_heading(heading, how) => [comment_out(edit sheets, heading, how)]
     :empty_blend(before_blend) => {
       spot = heading(sheets, Int(before_blend) % count)
       sheets[spot.sheet].insert(spot.at, "blend Nothing")
@@ -101,6 +111,31 @@ fn add_to_blend(edit sheets: List<List<Text>>, blend: Int, line: u8, text: Str) 
   spot = Spot { ..start, at: start.at + 1 + Int(line) % (lines_of(sheets, blend).size + 1) }
   sheets[spot.sheet].insert(spot.at, text)
   spot
+}
+
+// Comments out a heading that has some lines under it. The first of those is at fault.
+fn comment_out(edit sheets: List<List<Text>>, choice: u8, how: Commenting) -> Text {
+  var candidates = List<(Spot, Spot)>()
+  for sheet, lines in sheets {
+    for at, line in lines {
+      gap = lines[at + 1..].find_where(next => not next.is_empty() and not next.starts_with("#"))
+        else continue
+      if is_heading(line) and not is_heading(lines[at + 1 + gap]) {
+        candidates.push((Spot { sheet, at }, Spot { sheet, at: at + 1 + gap }))
+      }
+    }
+  }
+
+  (comment, stray) = candidates[Int(choice) % candidates.size]
+  sheets[comment.sheet][comment.at].insert(0, how.signs)
+  stray.error(
+    "this line belongs to nothing, since the comment at line {comment.at + 1} "
+      + "reads as a commented-out heading"
+  )
+}
+
+fn is_heading(line: Str) -> Bool {
+  line.starts_with("ingredient ") or line.starts_with("blend ")
 }
 
 // Adds an ingredient with a blend's name at the end of a sheet. The later of the two is at fault.

@@ -96,6 +96,18 @@ spec fn keeps_allergens(definitions: [Definition], lines: [[u8]], end: Int) -> B
   }
 }
 
+// Whether each definition says just what's written above any commented-out heading that follows it.
+spec fn stops_at_comments(definitions: [Definition], file: Str, lines: [[u8]], end: Int) -> Bool {
+  end <= lines.size and every at in 0..end {
+    every definition in definitions {
+      if syntax.is_commented_heading(lines[at])
+          and syntax.heading_above(lines, at) == definition.place.line - 1 {
+        is_written_on(definition, file, lines, at)
+      }
+    }
+  }
+}
+
 pub fn parse(file: Str, contents: [u8]) -> List<Definition> {
   spec lines = syntax.lines_of(contents)
   claim succeeds == syntax.has_no_mistake_before(lines, lines.size)
@@ -103,6 +115,9 @@ pub fn parse(file: Str, contents: [u8]) -> List<Definition> {
 
   // No allergen is dropped, or given to another ingredient.
   claim if succeeds { keeps_allergens(result, lines, lines.size) }
+
+  // A line under a commented-out heading never changes the ingredient or the blend above it.
+  claim if succeeds { stops_at_comments(result, file, lines, lines.size) }
 
   // An error points to the first line that's at fault.
   claim if fails problem {

@@ -149,6 +149,24 @@ pub spec fn lines_of(contents: [u8]) -> [[u8]] {
 
 pub spec fn is_heading(line: [u8]) -> Bool { kind_of(line) is :ingredient | :blend }
 
+// What can be seen of a word of a comment, after any `#` signs.
+pub spec fn uncommented(word: Str) -> [u8] {
+  if word.size > Size.max_items() or not spelling.tidy(word, false) returns _ { return [] }
+  seen = spelling.tidy(word, false).bytes
+  seen[seen.find_where(byte => byte != '#') else seen.size..]
+}
+
+pub spec fn is_commented_heading(line: [u8]) -> Bool {
+  opaque
+
+  claim not result or kind_of(line) is :blank
+
+  kind_of(line) is :blank and any n, word in words_on(line) {
+    (uncommented(word) == "ingredient" or uncommented(word) == "blend")
+      and every earlier in 0..n { uncommented(words_on(line)[earlier]).is_empty() }
+  }
+}
+
 pub spec fn headings(lines: [[u8]], end: Int) -> [Int] {
   range_list(0, end).filter(at => is_heading(lines.get(at) else []))
 }

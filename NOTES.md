@@ -25,6 +25,7 @@
    proportions.
 7. A label calls an ingredient by its label name if it has one, and by no other.
 8. A batch sheet is the same with or without my `label` lines.
+9. A line under a commented-out heading never changes another ingredient or blend.
 
 ## Other rules
 - Every sheet that's given has to be free of mistakes, even in blends that the label doesn't use.
@@ -39,7 +40,11 @@
 - Names match whatever their spacing, the way an accent was typed, or any characters that can't be
   seen, such as a zero-width space or a soft hyphen. Accents count. The label spells a name as its
   `label` line does, or else its definition. A name with nothing to see is missing.
-- A definition ends at the next one, or at the end of its sheet.
+- A definition ends at the next heading, even a commented-out one, or at the end of its sheet.
+- A comment's first word comes after any mix of `#` signs, spaces and characters that can't be seen,
+  and ends at a space. So `# # blend Old` is a commented-out heading, and `# blend: old` isn't.
+- A line under a commented-out heading gets an error with the number of the nearest such comment,
+  unless the line is malformed too, and then it gets the error for that.
 - A `#` after the start of a line is ordinary text, so that it can never cut off an allergen.
 - A control character other than a tab is a mistake, even in a comment, and so is a mark that changes
   the direction of text. Lines end with LF or CR LF.

@@ -51,6 +51,9 @@ A sheet is UTF-8 text, with ingredients and blends in any order.
 - **A line like `dried 300 g Fruit mix` is weighed after drying,** and loses nothing more. A blend's
   300 g is divided by its exact dried weights. `300 g dried fig` is a plain line that names "dried fig".
   A dried line is a mistake if every ingredient in what it names has a loss of 100%.
+- **A comment whose first word is `ingredient` or `blend` ends the definition above it,** as the heading
+  would. Only comments and blank lines may follow until the next heading, so comment out the whole of
+  a definition. `# blend these well` counts too, but `# Blend these well` doesn't.
 - A number has at most 6 decimals. Indentation, blank lines and the case of a name don't matter.
 
 ## Label names
@@ -126,6 +129,7 @@ jobs under "Only tested".
 - Every allergen, label name, loss and weight gets from its line to its own ingredient or blend, with
   nothing dropped or added. Numbers and units are read exactly, and each line of a blend is linked to
   the definition that it names, as plain or as dried.
+- A line under a commented-out heading is refused, and never changes the definition above.
 - Nothing visible in an allergen is lost, added or moved, and its words are neither joined nor split.
   It's printed in capitals.
 

@@ -487,6 +487,36 @@ test "the lines under a commented-out heading don't join the definition above" w
   expect_run(text, "{blend} a.tea", CommandResult { exit_code: 1, stderr })
 }
 
+test "comments and allergens that only resemble mistakes are fine" with scenarios {
+  truffle = """
+    ingredient Caramel
+    # Ingredient from the new supplier
+      allergens milk, noix, yellow no. 5
+    #ingredient Almond
+    #  allergens tree nuts
+
+    ingredient Cocoa
+      allergens peanuts (may contain), sulphites <10 ppm, nuts 【pecan】
+    blend Truffle
+      60 g Cocoa
+    # blended last
+      40 g Caramel
+    # blend Old
+    #  5 g Almond
+    """
+  stdout = """
+    Truffle
+
+    Ingredients, by dried weight:
+      Cocoa    60.0%
+      Caramel  40.0%
+
+    Allergens: MILK, NOIX, NUTS 【PECAN】, PEANUTS (MAY CONTAIN), SULPHITES <10 PPM, YELLOW NO. 5
+
+    """
+  expect_run(truffle, "Truffle a.tea", CommandResult { stdout })
+}
+
 test "an invisible character can't hide that a name is defined twice" with scenarios {
   stderr = "new.tea:2: \"Praline\u{200b}\" is already defined at old.tea:3\n"
   with_tool(() => {

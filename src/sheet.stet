@@ -33,6 +33,7 @@ pub data Definition { name: Text, place: Place, body: Body }
 // What a line says, whichever definition it's under.
 type Line =
   | blank
+  | commented_heading
   | heading(Definition)
   | label(Text)
   | loss(Percent)
@@ -127,6 +128,7 @@ pub fn parse(file: Str, contents: [u8]) -> List<Definition> {
   }
 
   var definitions = List<Definition>(), has_loss = false, line_number = 0
+  var ending_comment: Int? = none  // the line of a commented-out heading, until the next real one
   for bytes in (contents.strip_prefix("\u{feff}") else contents).split('\n') {
     invariant 0 <= line_number <= lines.size and _rest.remaining() == lines[line_number..]
     invariant syntax.has_no_mistake_before(lines, line_number)
@@ -142,6 +144,9 @@ pub fn parse(file: Str, contents: [u8]) -> List<Definition> {
     invariant syntax.heading_above(lines, line_number)
       == definitions.last().map(last => last.place.line - 1)
     invariant keeps_allergens(definitions, lines, line_number)
+    invariant (ending_comment is not none) == syntax.is_commented_out(lines, line_number)
+    invariant ends_with_latest(definitions)
+    invariant stops_at_comments(definitions, file, lines, line_number)
 
     // The definitions so far are those of the lines so far.
     invariant is_read_up_to(definitions, file, lines, line_number)
@@ -152,10 +157,16 @@ pub fn parse(file: Str, contents: [u8]) -> List<Definition> {
     line_number += 1
     place = Place { file, line: line_number }
     line = parse_line(place, bytes)
+    if ending_comment is some(comment) and line is not :blank | :commented_heading | :heading(_) {
+      fail under_comment(place, comment)
+    }
+
     match line {
       :blank => {}
+      :commented_heading => ending_comment = line_number
       :heading(definition) => {
         definitions.push(definition)
+        ending_comment = none
         has_loss = false
       }
       :label(name) => {
@@ -187,6 +198,7 @@ pub fn parse(file: Str, contents: [u8]) -> List<Definition> {
     }
 
     proof after_line(before, definitions, file, lines, line_number - 1, place, line)
+    proof still_stops(before, definitions, file, lines, line_number - 1)
   }
 
   definitions
@@ -206,6 +218,11 @@ fn misplaced(place: Place, keyword: Str) -> Problem {
   Problem { place, message: "`{keyword}` belongs under an `ingredient` line" }
 }
 
+fn under_comment(place: Place, comment: Int) -> Problem {
+  reason = "the comment at line {comment} reads as a commented-out heading"
+  Problem { place, message: "this line belongs to nothing, since {reason}" }
+}
+
 spec fn is_portion_on(portion: Portion, line: [u8]) -> Bool {
   syntax.weight_among(words_on(line)) == portion.weight.value()
     and portion.is_dried == syntax.starts_with_dried(words_on(line))
@@ -214,7 +231,8 @@ spec fn is_portion_on(portion: Portion, line: [u8]) -> Bool {
 
 spec fn is_meaning_of(line: Line, place: Place, bytes: [u8]) -> Bool {
   match line {
-    :blank => kind_of(bytes) is :blank
+    :blank => kind_of(bytes) is :blank and not syntax.is_commented_heading(bytes)
+    :commented_heading => syntax.is_commented_heading(bytes)
     :heading(definition) => definition.place == place
       and definition.name == words_from(bytes, 1)
       and match definition.body {
@@ -252,7 +270,9 @@ fn parse_line(place: Place, bytes: [u8]) -> Line {
   first = words.first() else return :blank
 
   // Only a whole line can be a comment, or "allergens yellow #5, milk" would lose its milk.
-  if first.starts_with("#") { return :blank }
+  if first.starts_with("#") {
+    return if reads_as_heading(words) { :commented_heading } else { :blank }
+  }
 
   rest = words[1..].join(" ")
   match first {
@@ -263,6 +283,19 @@ fn parse_line(place: Place, bytes: [u8]) -> Line {
     "allergens" => :allergens(parse_allergens(place, rest))
     else => :portion(parse_portion(place, words))
   }
+}
+
+// Takes the words of a comment, whose `#` signs may have spaces among them.
+fn reads_as_heading(words: [Str]) -> Bool {
+  claim result == syntax.starts_as_heading(words)
+
+  for word in words {
+    seen = spelling.tidy(word, keeps_joiners: false)
+    start = seen.bytes.find_where(byte => byte != '#') else continue
+    return seen[start..] is "ingredient" | "blend"
+  }
+
+  false
 }
 
 fn first_control_character(text: Str) -> Char? {

@@ -173,6 +173,18 @@ test "a line under the wrong heading, or under none, is refused" {
     == "a.tea:3: a weight belongs under a `blend` line"
 }
 
+test "no line can stand under a commented-out heading, whatever is above that" {
+  above = each("\n", "ingredient A\n", "blend A\n")
+  comment = each("#ingredient B", "# blend these well", "\t###  blend", "# #ingredient\tB")
+  line = each("label B", "loss 5%", "allergens soy", "5 g C", "dried 5 g C")
+  expect error_in("{above}{comment}\n\n# note\n{line}") == "{under_comment(at(5), 2)}"
+}
+
+test "other comments end nothing" {
+  comment = each("#", "# #", "# Blend B", "# blended", "# ingredients", "# blend: B", "# a blend")
+  expect allergens_of("{comment}\nallergens soy") == ["SOY"]
+}
+
 type Food = milk | soy | almond | wheat
 
 table Brackets | open: Str | close: Str {

@@ -156,15 +156,19 @@ pub spec fn uncommented(word: Str) -> [u8] {
   seen[seen.find_where(byte => byte != '#') else seen.size..]
 }
 
+pub spec fn starts_as_heading(comment: [Str]) -> Bool {
+  any n, word in comment {
+    (uncommented(word) == "ingredient" or uncommented(word) == "blend")
+      and every earlier in 0..n { uncommented(comment[earlier]).is_empty() }
+  }
+}
+
 pub spec fn is_commented_heading(line: [u8]) -> Bool {
   opaque
 
   claim not result or kind_of(line) is :blank
 
-  kind_of(line) is :blank and any n, word in words_on(line) {
-    (uncommented(word) == "ingredient" or uncommented(word) == "blend")
-      and every earlier in 0..n { uncommented(words_on(line)[earlier]).is_empty() }
-  }
+  kind_of(line) is :blank and starts_as_heading(words_on(line))
 }
 
 pub spec fn headings(lines: [[u8]], end: Int) -> [Int] {
@@ -193,8 +197,16 @@ pub spec fn follows(lines: [[u8]], at: Int, kind: Kind) -> Bool {
     and any n in heading + 1..at { kind_of(lines[n]) == kind }
 }
 
+// Whether a line comes after a commented-out heading, with no real one between them.
+pub spec fn is_commented_out(lines: [[u8]], at: Int) -> Bool {
+  if not 0 < at <= lines.size or is_heading(lines[at - 1]) { return false }
+  is_commented_heading(lines[at - 1]) or is_commented_out(lines, at - 1)
+}
+
 pub spec fn is_mistake(lines: [[u8]], at: Int) -> Bool {
   if not 0 <= at < lines.size { return false }
+  is_content = kind_of(lines[at]) is not :blank | :ingredient | :blend
+  if is_content and is_commented_out(lines, at) { return true }
   not is_well_formed(lines[at]) or match kind_of(lines[at]) {
     :blank | :ingredient | :blend => false
     :label => not is_under(lines, at, :ingredient) or follows(lines, at, :label)

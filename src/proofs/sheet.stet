@@ -4,7 +4,7 @@ part of sheet
 // How a line that isn't a heading changes the definition above it.
 spec fn is_extended_by(before: Definition, after: Definition, line: Line) -> Bool {
   after.name == before.name and after.place == before.place and match line {
-    :blank => after.body == before.body
+    :blank | :commented_heading => after.body == before.body
     :heading(_) => false
     :label(name) => before.body is :ingredient(had)
       and after.body is :ingredient(has)
@@ -79,5 +79,45 @@ proof fn after_line(
     extends(before[before.size - 1], after[before.size - 1], file, lines, at, place, line)
     prove after.map(definition => definition.place.line - 1)
       == before.map(definition => definition.place.line - 1)
+  }
+}
+
+spec fn ends_with_latest(definitions: [Definition]) -> Bool {
+  every n in 0..definitions.size - 1 {
+    definitions[n].place.line < definitions[definitions.size - 1].place.line
+  }
+}
+
+proof fn stays_commented_out(lines: [[u8]], comment: Int, end: Int) {
+  require 0 <= comment < end <= lines.size, syntax.is_commented_heading(lines[comment])
+  require syntax.heading_above(lines, comment) == syntax.heading_above(lines, end)
+  claim syntax.is_commented_out(lines, end)
+  decreases end
+
+  if comment < end - 1 { stays_commented_out(lines, comment, end - 1) }
+}
+
+// A line changes only the last definition, and only if no commented-out heading has ended that.
+proof fn still_stops(before: [Definition], after: [Definition], file: Str, lines: [[u8]], at: Int) {
+  require 0 <= at < lines.size, is_read_up_to(before, file, lines, at), ends_with_latest(before)
+  require syntax.heading_above(lines, at) == before.last().map(last => last.place.line - 1)
+  require every n, definition in after {
+    (n < before.size and definition == before[n])
+      or definition.place.line == at + 1
+      or (syntax.heading_above(lines, at) == definition.place.line - 1
+        and kind_of(lines[at]) is not :blank
+        and not syntax.is_commented_out(lines, at))
+  }
+
+  require stops_at_comments(before, file, lines, at)
+  claim stops_at_comments(after, file, lines, at + 1)
+
+  prove every comment in 0..at {
+    if syntax.is_commented_heading(lines[comment])
+        and syntax.heading_above(lines, comment) == syntax.heading_above(lines, at) {
+      syntax.is_commented_out(lines, at)
+    }
+  } by {
+    stays_commented_out(lines, comment, at)
   }
 }

@@ -517,6 +517,29 @@ test "comments and allergens that only resemble mistakes are fine" with scenario
   expect_run(truffle, "Truffle a.tea", CommandResult { stdout })
 }
 
+test "micrograms don't read as milligrams, and Greek words get their capitals" with scenarios {
+  fruit = """
+    ingredient Apricot
+      allergens sulphites (12 \u{b5}g/g)
+    ingredient Peach
+      allergens sulphites (12 \u{3bc}g/g), sulphites (12 mg/g), γάλα, μέλι
+    blend Fruit
+      3 g Apricot
+      1 g Peach
+    """
+  stdout = """
+    Fruit
+
+    To make 1 kg after drying, weigh out:
+      Apricot  750.00 g
+      Peach    250.00 g
+
+    Allergens: SULPHITES (12 MG/G), SULPHITES (12 \u{b5}G/G), ΓΆΛΑ, ΜΈΛΙ
+
+    """
+  expect_run(fruit, "Fruit a.tea --batch 1kg", CommandResult { stdout })
+}
+
 test "an invisible character can't hide that a name is defined twice" with scenarios {
   stderr = "new.tea:2: \"Praline\u{200b}\" is already defined at old.tea:3\n"
   with_tool(() => {

@@ -268,3 +268,30 @@ test "an allergen is refused just if it begins with a qualifier, however that's 
     expect allergens_of(line).size == 2
   }
 }
+
+// Units and words as they're typed, and as they have to be printed to mean the same.
+table Term         | typed: Str                     | printed: Str {
+  amount           | "12"                           | "12"
+  milli            | "mg/kg"                        | "MG/KG"
+  micro            | "\u{b5}g"                      | "\u{b5}G"
+  greek_micro      | "\u{3bc}mol/\u{3bc}l"          | "\u{b5}MOL/\u{b5}L"
+  shouted_micro    | "(5\u{3bc}G)"                  | "(5\u{b5}G)"
+  ends_of_alphabet | "\u{b5}a\u{b5}z\u{b5}A\u{b5}Z" | "\u{b5}A\u{b5}Z\u{b5}A\u{b5}Z"
+  doubled_mu       | "\u{3bc}\u{3bc}g"              | "\u{39c}\u{b5}G"
+  lone_mu          | "\u{b5}"                       | "\u{39c}"
+  mu_and_signs     | "\u{b5}@\u{b5}`\u{b5}5"        | "\u{39c}@\u{39c}`\u{39c}5"
+  capital_mu       | "\u{39c}g"                     | "\u{39c}G"
+  greek            | "αμύγδαλο"                     | "ΑΜΎΓΔΑΛΟ"
+  accented         | "\u{3bc}é"                     | "\u{39c}É"
+  accented_apart   | "\u{3bc}e\u{301}"              | "\u{39c}É"
+  sharp_s          | "\u{3bc}ß"                     | "\u{39c}SS"
+}
+
+test "capitals change no unit, and every other letter gets one" (others: List<Term>, place: u8) {
+  terms = [each(Term.all)] + others
+  invisible = each([""] + joiners + other_invisibles)
+  typed = with_inserted(terms.map(term => term.typed).join(" "), invisible, place)
+  printed = allergens_of("allergens {typed}").join(", ")
+  expect unicode.nfc(printed.replace(joiners[0], "").replace(joiners[1], ""))
+    == terms.map(term => term.printed).join(" ")
+}

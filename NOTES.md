@@ -11,7 +11,7 @@
 ## Rules that must always hold
 1. Every allergen in my blend is declared, however deep its ingredient is nested and however little
    of it there is, and no other allergen is. That goes for the label and the batch sheet, even from
-   inside a dried mix. Nothing visible in an allergen is lost, added or moved.
+   inside a dried mix. Nothing visible in an allergen is lost, added or moved, and no amount changes.
 2. The order and the percentages come from dried weights, and each ingredient's loss is taken off
    exactly once. A dried line keeps all its weight, however deep it's nested.
 3. An ingredient that comes in by several branches is on the label once, with all of its weight,
@@ -58,6 +58,8 @@
 - Allergens are the blender's own words. They're printed in capitals, once each, sorted by character
   code. Characters that can't be seen are dropped, apart from the two zero-width joiners that some
   scripts are spelled with. A label without any allergens says "none declared".
+- A small mu (U+00B5 or U+03BC) in an allergen is printed as U+00B5 if the next thing that can be seen
+  is a letter from a to z, in either case and with no accent. Elsewhere it gets its capital.
 - Equal weights are listed by the name that's shown, in order of character code, ignoring case.
 - A listed ingredient that rounds to 0.0% is shown as <0.1%.
 - An ingredient with a loss of 100% is never listed, but its allergens are declared. If nothing at all

@@ -92,6 +92,8 @@ A percentage is a share of the whole dried blend, including what's left off. It'
 nearest 0.1%, with a half going up, so the list may not add up to 100%. The order and the cutoff go
 by the exact weights. An ingredient that's exactly at the cutoff is listed, and the default is 0%.
 
+Allergens are printed in capitals, but a micro sign stays small, so `12 µg/g` becomes `12 µG/G`.
+
 A mistake is reported as `blends.tea:7: unknown name "Gnger"`, and no label is printed. The exit code
 is 1 for a mistake on a sheet or an unknown blend, 2 for a wrong option or a sheet that can't be
 read, and 3 if the label couldn't be written.
@@ -131,7 +133,7 @@ jobs under "Only tested".
   the definition that it names, as plain or as dried.
 - A line under a commented-out heading is refused, and never changes the definition above.
 - Nothing visible in an allergen is lost, added or moved, and its words are neither joined nor split.
-  It's printed in capitals.
+  It's printed in capitals, except that a small mu may be printed as µ.
 
 **Allergens and weights**
 - The allergens on a label or a batch sheet are exactly those that the sheets give for the blend's
@@ -186,6 +188,7 @@ failed, the program would crash and print no label.
   label or a batch sheet.
 - That a whole batch sheet is the same with or without the `label` lines.
 - Which spelling a row gets, if its ingredients spell their shared name differently.
+- Which small mus are micro signs, and so stay small.
 - Spotting a comma inside an allergen, a bracket that's left open, or a first word such as `may`.
 - The wording of each error, the names that it gives for a circle, which mistake is reported if there
   are several (except as above), and the exact errors for a bad command line or an unreadable sheet.

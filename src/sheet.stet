@@ -358,7 +358,7 @@ fn parse_allergens(place: Place, text: Str) -> List<Text> {
     invariant allergens == written[..done]
     invariant every allergen in allergens { syntax.is_allergen(allergen) }
 
-    allergen = unicode.nfc(unicode.upper(spelling.tidy(word, keeps_joiners: true)))
+    allergen = unicode.nfc(spelling.capitals(spelling.tidy(word, keeps_joiners: true)))
     prove allergen == written[allergens.size]
     key = spelling.key(allergen)
     if key.is_empty() {

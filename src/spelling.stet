@@ -53,8 +53,8 @@ pub fn tidy(text: Str, keeps_joiners: Bool) -> Text {
     invariant visible_in(characters_of(tidied)) == visible_in(done)
 
     spec done += [character]
-    is_joiner = character is '\u{200c}' | '\u{200d}'
-    if unicode.is_default_ignorable(character) and not (keeps_joiners and is_joiner) { continue }
+    is_kept = keeps_joiners and is_joiner(character)
+    if unicode.is_default_ignorable(character) and not is_kept { continue }
     if not character.is_space() {
       if follows_space and not tidied.is_empty() { tidied.push_char(' ') }
       tidied.push_char(character)
@@ -66,7 +66,49 @@ pub fn tidy(text: Str, keeps_joiners: Bool) -> Text {
   tidied
 }
 
+fn is_joiner(character: Char) -> Bool { character is '\u{200c}' | '\u{200d}' }
+
 fn is_accent(character: Char) -> Bool { unicode.category(character) is :nonspacing_mark }
+
+// Whether a small mu stands just before a letter from a to z, as a reader sees it.
+fn is_micro_sign(characters: [Char], at: Int) -> Bool {
+  if characters[at] is not '\u{b5}' | '\u{3bc}' { return false }
+  after = characters[at + 1..]
+  letter = after.find_where(next => not is_joiner(next)) else return false
+  after[letter] is 'a'..='z' | 'A'..='Z'
+    and not (after[letter + 1..].first_where(next => not is_joiner(next)) is some(mark)
+      and is_accent(mark))
+}
+
+spec fn is_printed_as(character: Char, piece: Text) -> Bool {
+  (unicode.upper("{character}") returns _ and piece == unicode.upper("{character}"))
+    or (Int(character) is 0xb5 | 0x3bc and piece == "\u{b5}")
+}
+
+// A micro sign stays small, since its capital looks like the M of milligrams.
+pub fn capitals(text: Str) -> Text {
+  // Each character gives way to its own capitals, in order, and only a small mu may go without.
+  claim result == unicode.upper(text) or any pieces: List<Text> {
+    result == pieces.join("")
+      and pieces.size == characters_of(text).size
+      and every at, piece in pieces { is_printed_as(characters_of(text)[at], piece) }
+  }
+
+  characters = text.char_list()
+  if not any at in 0..characters.size { is_micro_sign(characters, at) } {
+    return unicode.upper(text)
+  }
+
+  var pieces = List<Text>()
+  for at, character in characters {
+    invariant pieces.size == at
+    invariant every n, piece in pieces { is_printed_as(characters[n], piece) }
+
+    pieces.push(if is_micro_sign(characters, at) { "\u{b5}" } else { unicode.upper("{character}") })
+  }
+
+  pieces.join("")
+}
 
 fn is_part_of_word(character: Char) -> Bool { unicode.is_letter(character) or is_accent(character) }
 

@@ -47,9 +47,9 @@ pub spec fn in_capitals(written: [u8]) -> [u8] {
   if written.size <= Size.max_items()
       and written.utf8() is some(text)
       and spelling.tidy(text, true) returns _
-      and unicode.upper(spelling.tidy(text, true)) returns _
-      and unicode.nfc(unicode.upper(spelling.tidy(text, true))) returns _ {
-    unicode.nfc(unicode.upper(spelling.tidy(text, true)))
+      and spelling.capitals(spelling.tidy(text, true)) returns _
+      and unicode.nfc(spelling.capitals(spelling.tidy(text, true))) returns _ {
+    unicode.nfc(spelling.capitals(spelling.tidy(text, true)))
   } else {
     []
   }
@@ -60,9 +60,9 @@ pub spec fn in_capitals(written: [u8]) -> [u8] {
 pub spec fn is_kept_whole(written: [u8], allergen: [u8]) -> Bool {
   written.size <= Size.max_items() and written.utf8() is some(text) and any tidied: Text {
     visible_in(characters_of(tidied)) == visible_in(characters_of(text))
-      and unicode.upper(tidied) returns _
-      and unicode.nfc(unicode.upper(tidied)) returns _
-      and allergen == unicode.nfc(unicode.upper(tidied))
+      and spelling.capitals(tidied) returns _
+      and unicode.nfc(spelling.capitals(tidied)) returns _
+      and allergen == unicode.nfc(spelling.capitals(tidied))
   }
 }
 

@@ -451,6 +451,20 @@ test "a comma inside an allergen gets an error, and not a shuffled label" with s
   })
 }
 
+test "a comma in any script's brackets or number gets an error too" with scenarios {
+  brackets =
+    "an allergen has to close its brackets before any comma, as in `nuts (almond and pecan)`"
+  digits = "a comma can't stand between digits: write 0.5 or 1000, or put a space after it"
+  (lines, error) = each(
+    ("allergens tree nuts ［almond, pecan］, milk, soy", "2: {brackets}"),
+    ("allergens tree nuts 【almond", "2: {brackets}"),
+    ("allergens tree nuts [a) almond, b) pecan], milk", "2: {brackets}"),
+    ("loss 70%\n  allergens sulphites ０,５ mg", "3: {digits}"),
+  )
+  expected = CommandResult { exit_code: 1, stderr: "a.tea:{error}\n" }
+  expect_run("ingredient Praline\n  {lines}\n", "Praline a.tea", expected)
+}
+
 test "an allergen can't be sorted in behind another's `may contain` or `no`" with scenarios {
   (certain, qualified) =
     each(("milk", "may contain peanuts, sesame"), ("peanuts", "no gluten, soy"))

@@ -187,27 +187,56 @@ test "other comments end nothing" {
 
 type Food = milk | soy | almond | wheat
 
-table Brackets | open: Str | close: Str {
-  round        | "("       | ")"
-  square       | "["       | "]"
-  curly        | "\{"      | "}"
-  wide         | "（"      | "）"
+// Unicode's pairs of opening and closing punctuation, apart from its quotation marks.
+const bracket_pairs = """
+  () [] \{} \u{f3a}\u{f3b} \u{f3c}\u{f3d}
+  \u{169b}\u{169c} \u{2045}\u{2046} \u{207d}\u{207e} \u{208d}\u{208e} \u{2308}\u{2309}
+  \u{230a}\u{230b} \u{2329}\u{232a} \u{2768}\u{2769} \u{276a}\u{276b} \u{276c}\u{276d}
+  \u{276e}\u{276f} \u{2770}\u{2771} \u{2772}\u{2773} \u{2774}\u{2775} \u{27c5}\u{27c6}
+  \u{27e6}\u{27e7} \u{27e8}\u{27e9} \u{27ea}\u{27eb} \u{27ec}\u{27ed} \u{27ee}\u{27ef}
+  \u{2983}\u{2984} \u{2985}\u{2986} \u{2987}\u{2988} \u{2989}\u{298a} \u{298b}\u{298c}
+  \u{298d}\u{2990} \u{298f}\u{298e} \u{2991}\u{2992} \u{2993}\u{2994} \u{2995}\u{2996}
+  \u{2997}\u{2998} \u{29d8}\u{29d9} \u{29da}\u{29db} \u{29fc}\u{29fd} \u{2e22}\u{2e23}
+  \u{2e24}\u{2e25} \u{2e26}\u{2e27} \u{2e28}\u{2e29} \u{2e55}\u{2e56} \u{2e57}\u{2e58}
+  \u{2e59}\u{2e5a} \u{2e5b}\u{2e5c} \u{3008}\u{3009} \u{300a}\u{300b} \u{300c}\u{300d}
+  \u{300e}\u{300f} \u{3010}\u{3011} \u{3014}\u{3015} \u{3016}\u{3017} \u{3018}\u{3019}
+  \u{301a}\u{301b} \u{fd3f}\u{fd3e} \u{fe17}\u{fe18} \u{fe35}\u{fe36} \u{fe37}\u{fe38}
+  \u{fe39}\u{fe3a} \u{fe3b}\u{fe3c} \u{fe3d}\u{fe3e} \u{fe3f}\u{fe40} \u{fe41}\u{fe42}
+  \u{fe43}\u{fe44} \u{fe47}\u{fe48} \u{fe59}\u{fe5a} \u{fe5b}\u{fe5c} \u{fe5d}\u{fe5e}
+  \u{ff08}\u{ff09} \u{ff3b}\u{ff3d} \u{ff5b}\u{ff5d} \u{ff5f}\u{ff60} \u{ff62}\u{ff63}
+  """
+
+// Each number is wrapped round to those that there are.
+data Brackets { pair: u8 }
+data Digit { script: u8, value: u8 }
+
+fn Brackets.around(self, inside: Str) -> Text {
+  pairs = unicode.words(bracket_pairs)
+  pair = pairs[Int(@pair) % pairs.size].char_list()
+  "{pair[0]}{inside}{pair[1]}"
+}
+
+// ASCII, Arabic, Persian, Devanagari, Thai, full-width and bold.
+const zeros: List<u32> = [0x30, 0x660, 0x6f0, 0x966, 0xe50, 0xff10, 0x1d7ce]
+
+fn Digit.written(self) -> Char {
+  Char.of(zeros[Int(@script) % zeros.size] + @value % 10) else panic("every script has ten digits")
 }
 
 // One allergen, as a blender might word it.
 type Wording =
   | plain(Food)
-  | amount(Food, whole: u8, fraction: u8, has_comma: Bool)
+  | amount(Food, whole: Digit, fraction: Digit, has_comma: Bool)
   | detailed(Food, Brackets, details: List<Wording>, has_commas: Bool)
 
 fn Wording.written(self) -> Text {
   match self {
     :plain(food) => "{food.name}"
     :amount(food, whole, fraction, has_comma) =>
-      "{food.name} {whole}{if has_comma { "," } else { "." }}{fraction}"
+      "{food.name} {whole.written()}{if has_comma { "," } else { "." }}{fraction.written()}"
     :detailed(food, brackets, details, has_commas) => {
       inside = details.map(detail => detail.written()).join(if has_commas { ", " } else { " and " })
-      "{food.name} {brackets.open}{inside}{brackets.close}"
+      "{food.name} {brackets.around(inside)}"
     }
   }
 }
@@ -222,7 +251,31 @@ test "each allergen is kept whole, or else it has a comma inside and its line is
   if meant.any(allergen => allergen.has(',')) {
     expect parse("a.tea", "ingredient A\n{line}") fails Problem { place: Place { line: 2, .. }, .. }
   } else {
-    expect allergens_of(line) == meant.map(allergen => allergen.upper_ascii())
+    expect allergens_of(line) == meant.map(allergen => unicode.nfc(allergen.upper_ascii()))
+  }
+}
+
+test "every pair of brackets has to close before a comma, whatever else it holds" {
+  pair = each(unicode.words(bracket_pairs)).char_list()
+  (open, close) = (pair[0], pair[1])
+  inside = each("almond", "a) almond")
+  expect allergens_of("allergens nuts {open}{inside}{close}, milk").size == 2
+  expect error_in("ingredient A\nallergens nuts {open}{inside}, {inside}{close}")
+    == "a.tea:2: {brackets_hint}"
+  expect error_in("ingredient A\nallergens milk, nuts {open}almond") == "a.tea:2: {brackets_hint}"
+}
+
+test "the list of brackets has all of Unicode's, and no other sign is one" {
+  quotation_marks = "\u{201a}\u{201e}\u{2e42}\u{301d}\u{301e}\u{301f}"
+  for code in u32(0x21)..0x20000 {
+    sign = Char.of(code) else continue
+    if sign == ',' or not unicode.is_punctuation_or_symbol(sign) { continue }
+    is_listed = bracket_pairs.contains("{sign}")
+    expect (unicode.category(sign) is :open_punctuation | :close_punctuation)
+      == (is_listed or quotation_marks.contains("{sign}"))
+    if not is_listed {
+      expect allergens_of("allergens nuts {sign}almond, milk").size == 2
+    }
   }
 }
 

@@ -49,8 +49,11 @@
 - A control character other than a tab is a mistake, even in a comment, and so is a mark that changes
   the direction of text. Lines end with LF or CR LF.
 - A weight of 0, an empty blend, a second `loss` for one ingredient and `allergens none` are mistakes.
-- Every comma on an `allergens` line ends an allergen. One inside brackets or between two digits is a
-  mistake, and so is a bracket that's left open.
+- Every comma on an `allergens` line ends an allergen. One inside brackets or between two decimal
+  digits of any script is a mistake, and so is a bracket that's left open.
+- The brackets are Unicode's pairs of opening and closing punctuation, including `「 」`. `<`, `>` and
+  quotation marks such as `„ “` aren't brackets. Round, square and curly ones may close one another,
+  any other needs its own partner, and width doesn't matter.
 - An allergen's first words are compared with `may`, `no`, `trace`, `traces` and `free from` as names
   are. A word ends at anything but a letter or its accent, so `Traces: soy` and `free-from soy` are
   mistakes and `noix` isn't. An allergen that begins with a bracket or a quotation mark has no first word.

@@ -41,7 +41,8 @@ A sheet is UTF-8 text, with ingredients and blends in any order.
 
 - `loss` is the share of an ingredient's weight that disappears in drying, from 0% to 100%. Without
   it, nothing is lost. `allergens` takes names with commas between them, and may be repeated.
-  A name can't have a comma inside it, so write `tree nuts (almond and pecan)`.
+  A name can't have a comma inside it, so write `tree nuts (almond and pecan)`. A comma inside
+  brackets or between digits is a mistake, in any script.
 - **An allergen can't begin with `may`, `no`, `trace`, `traces` or `free from`,** since that would seem
   to cover the allergens that are sorted after it. Write `peanuts (may contain)`.
 - A blend's line has a number, a unit (`mg`, `g` or `kg`) and the name of an ingredient or a blend

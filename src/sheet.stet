@@ -4,6 +4,7 @@ part proofs/sheet
 
 import big { Nat }
 import unicode
+import ./brackets
 import ./numbers { Percent }
 import ./spelling
 import ./syntax { kind_of, words_from, words_on }
@@ -369,11 +370,13 @@ fn parse_allergens(place: Place, text: Str) -> List<Text> {
       fail Problem { place, message: "if there are no allergens, leave this line out" }
     }
 
-    if spelling.leaves_bracket_open(allergen) { fail Problem { place, message: brackets_hint } }
+    if brackets.leaves_one_open(allergen) { fail Problem { place, message: brackets_hint } }
     if spelling.begins_with_qualifier(key) { fail Problem { place, message: qualifier_hint } }
 
     allergens.push(allergen)
   }
+
+  if brackets.enclose_comma(text) { fail Problem { place, message: brackets_hint } }
 
   prove every n, part in text.parts(',') { syntax.is_kept_whole(part, allergens[n]) } by {
     syntax.keeps_whole(part)

@@ -152,6 +152,12 @@ test "an open bracket is refused, since the allergens after it would seem to be 
     == "a.tea:2: {brackets_hint}"
 }
 
+test "round, square and curly brackets of any width close one another, and no others" {
+  expect allergens_of("allergens {each("a (b]", "a （b)", "a [b）", "a ｢b」")}, c (d)").size == 2
+  expect error_in("ingredient A\nallergens {each("a (b】", "a 【b)", "a 〔b】")}, c")
+    == "a.tea:2: {brackets_hint}"
+}
+
 test "a comma that has a digit on just one side is between two allergens" {
   expect allergens_of("allergens E220,E221, 222 ,223") == ["E220", "E221", "222", "223"]
 }
@@ -258,7 +264,8 @@ test "each allergen is kept whole, or else it has a comma inside and its line is
 test "every pair of brackets has to close before a comma, whatever else it holds" {
   pair = each(unicode.words(bracket_pairs)).char_list()
   (open, close) = (pair[0], pair[1])
-  inside = each("almond", "a) almond")
+  stray = if unicode.nfkc("{close}") == ")" { "]" } else { ")" }
+  inside = each("almond", "a{stray} almond")
   expect allergens_of("allergens nuts {open}{inside}{close}, milk").size == 2
   expect error_in("ingredient A\nallergens nuts {open}{inside}, {inside}{close}")
     == "a.tea:2: {brackets_hint}"

@@ -123,23 +123,12 @@ pub fn begins_with_qualifier(allergen_key: Str) -> Bool {
   second == "from"
 }
 
-const opening_brackets: List<Char> = ['(', '[', '{', '（']
-const closing_brackets: List<Char> = [')', ']', '}', '）']
-
-pub fn leaves_bracket_open(text: Str) -> Bool {
-  var depth = 0
-  for character in text.chars {
-    if opening_brackets.has(character) { depth += 1 }
-    if closing_brackets.has(character) and depth > 0 { depth -= 1 }
-  }
-
-  depth > 0
-}
-
 pub fn has_comma_between_digits(text: Str) -> Bool {
-  seen = tidy(text, keeps_joiners: false)
-  for at in 1..seen.size - 1 {
-    if seen[at] == ',' and seen[at - 1].is_digit() and seen[at + 1].is_digit() { return true }
+  var previous = ' ', follows_digit_and_comma = false
+  for character in tidy(text, keeps_joiners: false).chars {
+    if follows_digit_and_comma and unicode.is_digit(character) { return true }
+    follows_digit_and_comma = character == ',' and unicode.is_digit(previous)
+    previous = character
   }
 
   false

@@ -1,6 +1,7 @@
 // What the lines of a sheet mean, and which of them are mistakes, for the claims in sheet.stet.
 // None of this runs, and none of it may call the parser that it judges.
 import unicode
+import ./brackets
 import ./naming { key_of }
 import ./numbers { percent_in, weight_in }
 import ./spelling { characters_of, visible_in }
@@ -82,8 +83,8 @@ pub spec fn is_allergen(allergen: [u8]) -> Bool {
     and allergen.utf8() is some(text)
     and key_of(text).size > 0
     and key_of(text) != "none"
-    and spelling.leaves_bracket_open(text) returns _
-    and not spelling.leaves_bracket_open(text)
+    and brackets.leaves_one_open(text) returns _
+    and not brackets.leaves_one_open(text)
     and spelling.begins_with_qualifier(spelling.key(text)) returns _
     and not spelling.begins_with_qualifier(spelling.key(text))
 }
@@ -93,6 +94,8 @@ pub spec fn is_allergen_list(list: [u8]) -> Bool {
     and list.utf8() is some(text)
     and spelling.has_comma_between_digits(text) returns _
     and not spelling.has_comma_between_digits(text)
+    and brackets.enclose_comma(text) returns _
+    and not brackets.enclose_comma(text)
     and every allergen in allergens_in(list) { is_allergen(allergen) }
 }
 

@@ -554,6 +554,31 @@ test "micrograms don't read as milligrams, and Greek words get their capitals" w
   expect_run(fruit, "Fruit a.tea --batch 1kg", CommandResult { stdout })
 }
 
+test "a pasted joiner doesn't get an allergen printed twice" with scenarios {
+  fudge = """
+    ingredient Cream
+      allergens milk\u{200d}, so\u{200d}y
+    ingredient Butter
+      allergens \u{200c}milk, milk
+    ingredient Tofu
+      allergens soy
+    blend Fudge
+      3 g Cream
+      1 g Butter
+    """
+  stdout = """
+    Fudge
+
+    Ingredients, by dried weight:
+      Cream   75.0%
+      Butter  25.0%
+
+    Allergens: MILK, SO\u{200d}Y
+
+    """
+  expect_run(fudge, "Fudge a.tea", CommandResult { stdout })
+}
+
 test "an invisible character can't hide that a name is defined twice" with scenarios {
   stderr = "new.tea:2: \"Praline\u{200b}\" is already defined at old.tea:3\n"
   with_tool(() => {

@@ -55,10 +55,10 @@ fn decimal_text(millionths: Int) -> Text {
 
 // There are few names, so that branches often meet.
 table Raw | title: Str   | usual_loss: Int | allergens: Str {
-  almond  | "almond"     | 0               | "NUTS"
+  almond  | "almond"     | 0               | "NUTS,\u{200c}MILK"
   apple   | "Apple bits" | 80              | ""
-  fudge   | "fudge"      | 50              | "SOY,MILK"
-  rum     | "Rum"        | 100             | "SULPHITES"
+  fudge   | "fudge"      | 50              | "SO\u{200d}Y,MILK\u{200d}"
+  rum     | "Rum"        | 100             | "SULPHITES,MILK"
   tea     | "tea no. 5"  | 0               | ""
   yogurt  | "YOGURT"     | 7               | "MILK"
 }
@@ -263,8 +263,12 @@ fn Job.allergens(self) -> Text {
     for allergen in raw.allergens.split(',') { allergens.add(allergen) }
   }
 
-  if allergens.is_empty() { "none declared" } else { allergens.keys().sorted().join(", ") }
+  all = allergens.keys().sorted()
+  firsts = all.filter(one => not all.any(other => other < one and unjoined(other) == unjoined(one)))
+  if firsts.is_empty() { "none declared" } else { firsts.join(", ") }
 }
+
+fn unjoined(allergen: Str) -> Text { allergen.replace("\u{200c}", "").replace("\u{200d}", "") }
 
 // The job mustn't have an error.
 pub fn Job.label(self) -> Text {

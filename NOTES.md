@@ -9,9 +9,10 @@
   the first of them on the sheets, counting only those that have some dried weight in this blend.
 
 ## Rules that must always hold
-1. Every allergen in my blend is declared, however deep its ingredient is nested and however little
-   of it there is, and no other allergen is. That goes for the label and the batch sheet, even from
-   inside a dried mix. Nothing visible in an allergen is lost, added or moved, and no amount changes.
+1. Every allergen in my blend is declared once, whole and with its amount unchanged, however deep its
+   ingredient is nested and however little of it there is, and no other allergen is. That goes for the
+   label and the batch sheet, even from inside a dried mix. Nothing visible in an allergen is lost,
+   added or moved.
 2. The order and the percentages come from dried weights, and each ingredient's loss is taken off
    exactly once. A dried line keeps all its weight, however deep it's nested.
 3. An ingredient that comes in by several branches is on the label once, with all of its weight,
@@ -61,6 +62,8 @@
 - Allergens are the blender's own words. They're printed in capitals, once each, sorted by character
   code. Characters that can't be seen are dropped, apart from the two zero-width joiners that some
   scripts are spelled with. A label without any allergens says "none declared".
+- Of the blend's allergens that differ only in those joiners, just the one that sorts first is printed.
+  One that has no such twin in the blend keeps its joiners.
 - A small mu (U+00B5 or U+03BC) in an allergen is printed as U+00B5 if the next thing that can be seen
   is a letter from a to z, in either case and with no accent. Elsewhere it gets its capital.
 - Equal weights are listed by the name that's shown, in order of character code, ignoring case.

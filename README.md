@@ -139,7 +139,8 @@ jobs under "Only tested".
 **Allergens and weights**
 - The allergens on a label or a batch sheet are exactly those that the sheets give for the blend's
   ingredients, at any depth and inside any dried mix, whatever their weights and the cutoff. They're
-  printed last, sorted and once each.
+  printed last, sorted and once each. Of any that differ only in zero-width joiners, just the one that
+  sorts first is printed.
 - An ingredient's weight is the sum of what every branch calls for. A plain weight has its loss taken
   off once, and a dried line keeps all its weight, however deep it's nested. Expanding a blend loses
   no weight, even to rounding, and adds none.
@@ -189,6 +190,8 @@ failed, the program would crash and print no label.
   label or a batch sheet.
 - That a whole batch sheet is the same with or without the `label` lines.
 - Which spelling a row gets, if its ingredients spell their shared name differently.
+- That allergens which differ only in joiners are always seen to be the same. It's proved that those
+  which differ in anything visible aren't.
 - Which small mus are micro signs, and so stay small.
 - Spotting a comma inside an allergen, a bracket that's left open, or a first word such as `may`.
 - The wording of each error, the names that it gives for a circle, which mistake is reported if there

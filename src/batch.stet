@@ -72,15 +72,7 @@ pub fn make(book: Book, root: Size, target: Target) -> Batch {
   }
 
   // The allergens are those of the blend's ingredients, even inside a jar, sorted and once each.
-  claim if succeeds {
-    every allergen: Text {
-      result.allergens.has(allergen) == nesting.has_allergen(book, root, allergen)
-    }
-  }
-
-  claim if succeeds {
-    every at in 1..result.allergens.size { result.allergens[at - 1] < result.allergens[at] }
-  }
+  claim if succeeds { nesting.are_allergens_of(book, root, result.allergens) }
 
   // There's one row for each plain weight and one for each dried weight, however small, and no
   // other.

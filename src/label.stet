@@ -68,16 +68,8 @@ pub fn make(book: Book, root: Size, cutoff: Percent) -> Label {
   }
 
   // The allergens are those of the blend's ingredients, whatever their weights and the cutoff.
-  claim if succeeds {
-    every allergen: Text {
-      result.allergens.has(allergen) == nesting.has_allergen(book, root, allergen)
-    }
-  }
-
   // They're sorted, and none is there twice.
-  claim if succeeds {
-    every at in 1..result.allergens.size { result.allergens[at - 1] < result.allergens[at] }
-  }
+  claim if succeeds { nesting.are_allergens_of(book, root, result.allergens) }
 
   // A name is listed once if all that goes by it reaches the cutoff, and otherwise not at all.
   claim if succeeds {

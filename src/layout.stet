@@ -3,6 +3,7 @@ import big { Nat }
 import unicode
 import ./batch { Batch, Row }
 import ./label { Entry, Label, Tenths }
+import ./nesting
 import ./numbers
 
 spec fn percentage(share: Int) -> [u8] {
@@ -87,9 +88,10 @@ pub spec fn shows_batch(text: [u8], sheet: Batch) -> Bool {
   }
 }
 
+// Whether a text ends with a list that has this allergen, or a twin of it that sorts first.
 pub spec fn declares(text: [u8], allergen: Text) -> Bool {
   any all: List<Text> {
-    all.has(allergen) and text.ends_with("\nAllergens: " + all.join(", ") + "\n")
+    nesting.has_twin(all, allergen) and text.ends_with("\nAllergens: " + all.join(", ") + "\n")
   }
 }
 
@@ -99,7 +101,9 @@ pub fn render(label: Label) -> Text {
   // The text ends with all the allergens.
   claim label.allergens.is_empty()
     or result.ends_with("\nAllergens: {label.allergens.join(", ")}\n")
-  claim every allergen in label.allergens { declares(result, allergen) }
+  claim every allergen: Text {
+    if nesting.has_twin(label.allergens, allergen) { declares(result, allergen) }
+  }
 
   "{label.title}\n\n{ingredient_lines(label)}\n{allergen_line(label.allergens)}"
 }
@@ -133,7 +137,9 @@ fn entry_rows(entries: [Entry]) -> Text {
 
 pub fn render_batch(sheet: Batch) -> Text {
   claim shows_batch(result, sheet)
-  claim every allergen in sheet.allergens { declares(result, allergen) }
+  claim every allergen: Text {
+    if nesting.has_twin(sheet.allergens, allergen) { declares(result, allergen) }
+  }
 
   heading = "To make {sheet.target.number} {sheet.target.unit} after drying, weigh out:"
   "{sheet.title}\n\n{heading}\n{batch_rows(sheet.rows)}\n{allergen_line(sheet.allergens)}"

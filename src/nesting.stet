@@ -1,6 +1,7 @@
 // What's in a blend, at any depth. Nothing here looks at a weight, so no amount is too small.
 import ./book { Book }
 import ./numbers { hundred_percent }
+import ./spelling { twin_key }
 
 // Whether `inner` is `outer` itself, or is in one of its parts, at any depth.
 pub spec fn is_in(book: Book, inner: Int, outer: Int) -> Bool {
@@ -14,6 +15,27 @@ pub spec fn is_in(book: Book, inner: Int, outer: Int) -> Bool {
 pub spec fn has_allergen(book: Book, root: Int, allergen: Text) -> Bool {
   any at, item in book.items {
     is_in(book, at, root) and item.contents is :ingredient(raw) and raw.allergens.has(allergen)
+  }
+}
+
+// Whether a sorted list has the allergens of `root` and no others, with just the first of any
+// twins.
+pub spec fn are_allergens_of(book: Book, root: Int, listed: [Text]) -> Bool {
+  (every allergen in listed { has_allergen(book, root, allergen) })
+    and (every allergen: Text {
+      if has_allergen(book, root, allergen) { has_twin(listed, allergen) }
+    })
+    and is_sorted_without_twins(listed)
+}
+
+// Whether a list has an allergen itself, or a twin that sorts before it.
+pub spec fn has_twin(listed: [Text], allergen: Text) -> Bool {
+  any twin in listed { twin_key(twin) == twin_key(allergen) and twin <= allergen }
+}
+
+spec fn is_sorted_without_twins(listed: [Text]) -> Bool {
+  (every at in 1..listed.size { listed[at - 1] < listed[at] }) and every at in 0..listed.size {
+    every earlier in 0..at { twin_key(listed[earlier]) != twin_key(listed[at]) }
   }
 }
 
@@ -82,11 +104,11 @@ pub fn used_items(book: Book, root: Size) -> List<Bool> {
   is_used
 }
 
-// Returns the allergens of all the ingredients in `root`, sorted, and each just once.
+// Returns the allergens of all the ingredients in `root`, sorted, and each just once, even if it
+// has twins that differ only in their joiners.
 pub fn allergens(book: Book, root: Size) -> List<Text> {
   require root < book.items.size
-  claim every allergen: Text { result.has(allergen) == has_allergen(book, root, allergen) }
-  claim every at in 1..result.size { result[at - 1] < result[at] }
+  claim are_allergens_of(book, root, result)
 
   is_used = used_items(book, root)
   var found = Set<Text>()
@@ -102,7 +124,29 @@ pub fn allergens(book: Book, root: Size) -> List<Text> {
     }
   }
 
-  found.keys().sorted()
+  first_of_twins(found.keys().sorted())
+}
+
+fn first_of_twins(sorted: [Text]) -> List<Text> {
+  proved require every at in 1..sorted.size { sorted[at - 1] < sorted[at] }
+  claim every allergen in result { sorted.has(allergen) }
+  claim every allergen in sorted { has_twin(result, allergen) }
+  claim is_sorted_without_twins(result)
+
+  var kept = List<Text>(), seen = Set<Text>()
+  for at, allergen in sorted {
+    invariant every twin in kept { sorted.has(twin) and at > 0 and twin <= sorted[at - 1] }
+    invariant every n in 0..at { has_twin(kept, sorted[n]) }
+    invariant every key: Text {
+      seen.has(key) == any twin in kept { twin_key(twin) == key }
+    }
+
+    invariant is_sorted_without_twins(kept)
+
+    if seen.add(spelling.without_joiners(allergen)) { kept.push(allergen) }
+  }
+
+  kept
 }
 
 // Whether each marked item, from `start` on, has all its parts marked.

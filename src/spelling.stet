@@ -68,6 +68,23 @@ pub fn tidy(text: Str, keeps_joiners: Bool) -> Text {
 
 fn is_joiner(character: Char) -> Bool { character is '\u{200c}' | '\u{200d}' }
 
+// Two allergens are twins if they're the same without their joiners. A joiner may have kept a space
+// from being trimmed, or an accent from its letter. Unlike `key`, this tells µ from a capital mu.
+pub fn without_joiners(allergen: Str) -> Text {
+  // Nothing that can be seen is lost, so a twin can stand for an allergen.
+  claim result == allergen or any tidied: Text {
+    characters_of(tidied) == single_spaced(kept_in(characters_of(allergen), false))
+      and result == unicode.nfc(tidied)
+  }
+
+  if not allergen.chars.any(is_joiner) { return allergen }
+  unicode.nfc(tidy(allergen, keeps_joiners: false))
+}
+
+pub spec fn twin_key(allergen: Text) -> [u8] {
+  if without_joiners(allergen) returns _ { without_joiners(allergen) } else { allergen }
+}
+
 fn is_accent(character: Char) -> Bool { unicode.category(character) is :nonspacing_mark }
 
 // Whether a small mu stands just before a letter from a to z, as a reader sees it.

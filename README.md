@@ -208,4 +208,5 @@ over three sheets. Those have plain and dried lines, mixed units, decimals, any 
 clash, and cutoffs right at an ingredient's share. The tests put mistakes and circles into those recipes
 and expect the exact error. They check that mixing a batch sheet's exact weights gives the label's
 proportions. They also run the built program on 20,000 levels of nesting, on 100,000 ingredients with
-and without label names, and on 200 levels that are weighed both ways, which must take under a second.
+and without label names, on 200,000 allergens, and on 200 levels that are weighed both ways, which must
+take under a second.

@@ -20,7 +20,17 @@ table opening_for(closing: Char) -> Char {
   else       => Char.of(u32(Int(closing) - 1)) else panic("a character comes before each bracket")
 }
 
-fn bracket_of(character: Char) -> Bracket? {
+// The commonest characters are settled without Unicode's tables, for speed.
+inline fn bracket_of(character: Char) -> Bracket? {
+  match character {
+    '(' | '（' => Bracket { pair: '(', is_opening: true }
+    ')' | '）' => Bracket { pair: '(', is_opening: false }
+    '[' | ']' | '{' | '}' | '\u{80}'..='\u{10ffff}' => look_up(character)
+    else => none
+  }
+}
+
+fn look_up(character: Char) -> Bracket? {
   category = unicode.category(character)
   if category is not :open_punctuation | :close_punctuation or is_quotation_mark(character) {
     return none
@@ -51,6 +61,8 @@ pub fn leaves_one_open(allergen: Str) -> Bool {
 // Whether a comma stands between a bracket and its own partner. That can be so when none seems to
 // be left open, as in "[a) almond, b) pecan]".
 pub fn enclose_comma(list: Str) -> Bool {
+  if not list.has(',') { return false }
+
   // For each bracket that's open, this has the number of commas before it.
   var open = Map<Char, List<Int>>(), commas = 0
   for character in list.chars {

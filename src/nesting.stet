@@ -127,11 +127,13 @@ pub fn allergens(book: Book, root: Size) -> List<Text> {
   first_of_twins(found.keys().sorted())
 }
 
-fn first_of_twins(sorted: [Text]) -> List<Text> {
+fn first_of_twins(take sorted: List<Text>) -> List<Text> {
   proved require every at in 1..sorted.size { sorted[at - 1] < sorted[at] }
-  claim every allergen in result { sorted.has(allergen) }
-  claim every allergen in sorted { has_twin(result, allergen) }
+  claim every allergen in result { (old sorted).has(allergen) }
+  claim every allergen in old sorted { has_twin(result, allergen) }
   claim is_sorted_without_twins(result)
+
+  if not sorted.any(allergen => spelling.has_joiner(allergen)) { return sorted }
 
   var kept = List<Text>(), seen = Set<Text>()
   for at, allergen in sorted {

@@ -290,9 +290,12 @@ fn parse_line(place: Place, bytes: [u8]) -> Line {
 fn reads_as_heading(words: [Str]) -> Bool {
   claim result == syntax.starts_as_heading(words)
 
-  for word in words {
-    seen = spelling.tidy(word, keeps_joiners: false)
+  for n, word in words {
+    invariant every earlier in 0..n { syntax.uncommented(words[earlier]).is_empty() }
+
+    seen: Str = if word.is_ascii() { word } else { spelling.tidy(word, keeps_joiners: false) }
     start = seen.bytes.find_where(byte => byte != '#') else continue
+    prove seen[start..] == syntax.uncommented(word)
     return seen[start..] is "ingredient" | "blend"
   }
 

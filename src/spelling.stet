@@ -45,6 +45,7 @@ pub fn tidy(text: Str, keeps_joiners: Bool) -> Text {
 
   // This doesn't use `unicode.words`, since a proof can't tell what that returns.
   var tidied = "", follows_space = false
+  tidied.reserve(text.size)
   spec var done = List<Char>()
   for character in text.chars {
     invariant done + characters_of(_rest) == characters_of(text)
@@ -68,6 +69,8 @@ pub fn tidy(text: Str, keeps_joiners: Bool) -> Text {
 
 fn is_joiner(character: Char) -> Bool { character is '\u{200c}' | '\u{200d}' }
 
+pub fn has_joiner(text: Str) -> Bool { not text.is_ascii() and text.chars.any(is_joiner) }
+
 // Two allergens are twins if they're the same without their joiners. A joiner may have kept a space
 // from being trimmed, or an accent from its letter. Unlike `key`, this tells µ from a capital mu.
 pub fn without_joiners(allergen: Str) -> Text {
@@ -77,7 +80,7 @@ pub fn without_joiners(allergen: Str) -> Text {
       and result == unicode.nfc(tidied)
   }
 
-  if not allergen.chars.any(is_joiner) { return allergen }
+  if not has_joiner(allergen) { return allergen }
   unicode.nfc(tidy(allergen, keeps_joiners: false))
 }
 
@@ -86,6 +89,13 @@ pub spec fn twin_key(allergen: Text) -> [u8] {
 }
 
 fn is_accent(character: Char) -> Bool { unicode.category(character) is :nonspacing_mark }
+
+// A quick test, which most Greek words fail too.
+fn may_have_micro_sign(text: Str) -> Bool {
+  not text.is_ascii()
+    and text.bytes.any(byte => byte.is_letter())
+    and (text.contains("\u{b5}") or text.contains("\u{3bc}"))
+}
 
 // Whether a small mu stands just before a letter from a to z, as a reader sees it.
 fn is_micro_sign(characters: [Char], at: Int) -> Bool {
@@ -111,11 +121,9 @@ pub fn capitals(text: Str) -> Text {
       and every at, piece in pieces { is_printed_as(characters_of(text)[at], piece) }
   }
 
-  characters = text.char_list()
-  if not any at in 0..characters.size { is_micro_sign(characters, at) } {
-    return unicode.upper(text)
-  }
+  if not may_have_micro_sign(text) { return unicode.upper(text) }
 
+  characters = text.char_list()
   var pieces = List<Text>()
   for at, character in characters {
     invariant pieces.size == at
@@ -142,7 +150,8 @@ pub fn begins_with_qualifier(allergen_key: Str) -> Bool {
 
 pub fn has_comma_between_digits(text: Str) -> Bool {
   var previous = ' ', follows_digit_and_comma = false
-  for character in tidy(text, keeps_joiners: false).chars {
+  for character in text.chars {
+    if unicode.is_default_ignorable(character) { continue }
     if follows_digit_and_comma and unicode.is_digit(character) { return true }
     follows_digit_and_comma = character == ',' and unicode.is_digit(previous)
     previous = character

@@ -152,10 +152,11 @@ pub spec fn lines_of(contents: [u8]) -> [[u8]] {
 
 pub spec fn is_heading(line: [u8]) -> Bool { kind_of(line) is :ingredient | :blend }
 
-// What can be seen of a word of a comment, after any `#` signs.
+// What can be seen of a word of a comment, after any `#` signs. All of ASCII can be seen.
 pub spec fn uncommented(word: Str) -> [u8] {
-  if word.size > Size.max_items() or not spelling.tidy(word, false) returns _ { return [] }
-  seen = spelling.tidy(word, false).bytes
+  if word.size > Size.max_items() { return [] }
+  is_tidied = not word.is_ascii() and spelling.tidy(word, false) returns _
+  seen = if is_tidied { spelling.tidy(word, false).bytes } else { word.bytes }
   seen[seen.find_where(byte => byte != '#') else seen.size..]
 }
 

@@ -83,6 +83,27 @@ test "$(grep -c ' g dried$' out)" = 200
 test "$(grep -c ' g$' out)" = 3
 grep -qx 'Allergens: SESAME' out
 
+# 100,000 allergens in micrograms, each with a twin, and one inside 100,000 pairs of brackets.
+awk 'BEGIN {
+  print "ingredient Many"
+  for (i = 0; i < 100000; i++) printf "allergens e%05d 【5 μg】\342\200\215, e%05d 【5 µg】\n", i, i
+  printf "allergens nuts "
+  for (i = 0; i < 100000; i++) printf "〔["
+  for (i = 0; i < 100000; i++) printf "]〕"
+  print ", soy"
+}' > many.tea
+"$PROGRAM" Many many.tea > out
+awk 'BEGIN {
+  printf "Allergens: "
+  for (i = 0; i < 100000; i++) printf "E%05d 【5 µG】, ", i
+  printf "NUTS "
+  for (i = 0; i < 100000; i++) printf "〔["
+  for (i = 0; i < 100000; i++) printf "]〕"
+  print ", SOY"
+}' > expected
+tail -n 1 out | cmp - expected
+"$PROGRAM" Many many.tea --batch 5kg | tail -n 1 | cmp - expected
+
 # A label that can't be written is an error.
 if [ -w /dev/full ]; then
   code=0

@@ -1,12 +1,12 @@
 # Notes
 
 ## Open questions
-- **Should two ingredients with the same label name be one row?** The ticket doesn't say what happens
-  if two lots both have `label Black tea`, or if one has it and another is `ingredient Black tea`. It
-  says that on a label, the label name is what the ingredient is, so rule 3 makes them one row. As two
-  rows, black tea could be listed after something lighter, or fall below the cutoff twice.
-- **How should that row be spelled,** if one says `Black tea` and another `black tea`? It's spelled as
-  the first of them on the sheets, counting only those that have some dried weight in this blend.
+- **Are `「 」`, `『 』` and `❮ ❯` brackets or quotation marks?** They're used for quoting, but Unicode
+  pairs them as brackets. They count as brackets, so a comma inside them gets an error, and doesn't
+  tear an allergen apart.
+- **Should a qualifier be refused behind a sign,** as in `*may contain peanuts, sesame` or
+  `"no gluten, soy"`? It isn't, since the allergen doesn't begin with the word. It can still seem to
+  cover the allergens after it.
 
 ## Rules that must always hold
 1. Every allergen in my blend is declared once, whole and with its amount unchanged, however deep its
@@ -57,7 +57,7 @@
   any other needs its own partner, and width doesn't matter.
 - An allergen's first words are compared with `may`, `no`, `trace`, `traces` and `free from` as names
   are. A word ends at anything but a letter or its accent, so `Traces: soy` and `free-from soy` are
-  mistakes and `noix` isn't. An allergen that begins with a bracket or a quotation mark has no first word.
+  mistakes and `noix` isn't.
 - A circle is reported at the line that closes it, with every blend on the way round.
 - Allergens are the blender's own words. They're printed in capitals, once each, sorted by character
   code. Characters that can't be seen are dropped, apart from the two zero-width joiners that some

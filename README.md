@@ -68,7 +68,8 @@ anywhere among its `loss` and `allergens` lines:
 - A label then calls it Black tea, at any depth, and in the title if it's named in place of a blend.
   Without a `label` line, an ingredient goes by its own name.
 - **Ingredients that go by the same name are one row.** Two lots of black tea each take their own
-  loss, and are added up before the order and the cutoff.
+  loss, and are added up before the order and the cutoff. The row is spelled as the first of them on
+  the sheets that has dried weight in the blend.
 - Batch sheets, blend lines, the command line and errors keep to the sheet's names.
 - A `label` line is a mistake if it has no name, is an ingredient's second, or isn't under one.
 
@@ -102,13 +103,18 @@ read, and 3 if the label couldn't be written.
 ## Limits
 - **A plain weight is always before drying.** If a mix is weighed from the jar and its line doesn't
   say `dried`, its loss comes off again, and nothing warns of it.
-- **An `allergens` line is optional.** If it's forgotten, or lost because the sheet was cut short, the
-  label lacks that allergen, and nothing warns of it.
+- **An `allergens` line is optional.** If it's forgotten, the label lacks that allergen, and nothing
+  warns of it.
+- **A sheet that's cut short can lose an allergen or a whole ingredient,** and nothing warns of it.
+- **Only a plain comma ends an allergen, and it does so even inside quotation marks.** `牛奶，大豆` is one
+  allergen, and `nuts "almond, pecan"` is two, which are sorted apart.
 - **Other wordings and languages for "may contain" aren't caught.** `might contain peanuts` and
   `sans gluten` are sorted like any allergen, and can seem to cover those that follow.
 - **A point always starts the decimals,** so `1.000 g` is one gram, and not a thousand.
 - **Names that only look alike are different,** such as `Lady's mantle` with a straight apostrophe and
   with a curly one. If both are defined, a blend gets only the allergens of the one that it names.
+  Label names that only look alike are two rows, and each meets the cutoff by itself.
+- **Turkish İ and ı don't match i and I,** so `İncir` and `incir` are different names.
 - **Weights are exact,** so they grow with the number of blends in one label, and with the digits in
   their amounts. Nested blends that are weighed both ways cost the most. A batch sheet doesn't open
   the jars, so it took 0.03 s at most for any of the 200s here:

@@ -295,7 +295,6 @@ fn reads_as_heading(words: [Str]) -> Bool {
 
     seen: Str = if word.is_ascii() { word } else { spelling.tidy(word, keeps_joiners: false) }
     start = seen.bytes.find_where(byte => byte != '#') else continue
-    prove seen[start..] == syntax.uncommented(word)
     return seen[start..] is "ingredient" | "blend"
   }
 

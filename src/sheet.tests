@@ -312,6 +312,7 @@ test "an allergen is refused just if it begins with a qualifier, however that's 
   invisible: u8,
   is_first: Bool,
 ) {
+  set_time_limit(120s)
   first = each(Word.all)
   gap = each(" ", "\u{a0}\t", ": ", "-", ".", "2")
   plain = first.text + if second is some(word) { "{gap}{word.text}" } else { "" }

@@ -1,13 +1,5 @@
 # Notes
 
-## Open questions
-- **Are `「 」`, `『 』` and `❮ ❯` brackets or quotation marks?** They're used for quoting, but Unicode
-  pairs them as brackets. They count as brackets, so a comma inside them gets an error, and doesn't
-  tear an allergen apart.
-- **Should a qualifier be refused behind a sign,** as in `*may contain peanuts, sesame` or
-  `"no gluten, soy"`? It isn't, since the allergen doesn't begin with the word. It can still seem to
-  cover the allergens after it.
-
 ## Rules that must always hold
 1. Every allergen in my blend is declared once, whole and with its amount unchanged, however deep its
    ingredient is nested and however little of it there is, and no other allergen is. That goes for the
@@ -29,51 +21,51 @@
 9. A line under a commented-out heading never changes another ingredient or blend.
 
 ## Other rules
-- Every sheet that's given has to be free of mistakes, even in blends that the label doesn't use.
-- Only one mistake is reported: the first malformed line, or else the first name that's defined again,
-  or else the first unknown name or empty blend, or else a circle, or else the first dried line of
-  which nothing is left. "First" goes by the order of the sheets on the command line.
-- A dried line is a mistake if every ingredient in what it names, at any depth, has a loss of 100%.
-- `dried` and `label` are written in lower case, like the other keywords, and count only at the start
-  of a line.
+**Lines and names**
+- Keywords are written in lower case, and count only at the start of a line. A `#` anywhere else is
+  ordinary text too, so that it can never cut off an allergen.
+- Lines end with LF or CR LF. Any other control character but a tab is a mistake, even in a comment,
+  and so is a mark that changes the direction of text.
+- A definition ends with its sheet, or at the next heading, real or commented out. A comment's first
+  word comes after any mix of `#` signs, spaces and characters that can't be seen, and ends at a space,
+  so `# # blend Old` is a commented-out heading and `# blend: old` isn't. The error for a line under
+  one gives the number of the nearest, unless the line is malformed too, and gets the error for that.
 - A name may be defined only once across all the sheets, so a sheet can't be given twice. A label name
   defines nothing, so it may be the same as any other name, even a blend's.
 - Names match whatever their spacing, the way an accent was typed, or any characters that can't be
   seen, such as a zero-width space or a soft hyphen. Accents count. The label spells a name as its
   `label` line does, or else its definition. A name with nothing to see is missing.
-- A definition ends at the next heading, even a commented-out one, or at the end of its sheet.
-- A comment's first word comes after any mix of `#` signs, spaces and characters that can't be seen,
-  and ends at a space. So `# # blend Old` is a commented-out heading, and `# blend: old` isn't.
-- A line under a commented-out heading gets an error with the number of the nearest such comment,
-  unless the line is malformed too, and then it gets the error for that.
-- A `#` after the start of a line is ordinary text, so that it can never cut off an allergen.
-- A control character other than a tab is a mistake, even in a comment, and so is a mark that changes
-  the direction of text. Lines end with LF or CR LF.
-- A weight of 0, an empty blend, a second `loss` for one ingredient and `allergens none` are mistakes.
-- Every comma on an `allergens` line ends an allergen. One inside brackets or between two decimal
-  digits of any script is a mistake, and so is a bracket that's left open.
-- The brackets are Unicode's pairs of opening and closing punctuation, including `「 」`. `<`, `>` and
-  quotation marks such as `„ “` aren't brackets. Round, square and curly ones may close one another,
-  any other needs its own partner, and width doesn't matter.
+
+**Allergens**
+- Allergens are the blender's own words, and are sorted by character code. Characters that can't be
+  seen are dropped, apart from the two zero-width joiners that some scripts are spelled with. A blend
+  without any allergens gets "none declared".
+- An allergen has to close its brackets before a comma or the end of its line. The brackets are
+  Unicode's pairs of opening and closing punctuation, of any width, including `「 」`, `『 』` and `❮ ❯`,
+  but not `< >` or quotation marks such as `„ “`. Round, square and curly ones may close one another,
+  and any other needs its own partner. No comma may stand between a bracket and its own partner, even
+  in `[a) almond, b) pecan]`.
 - An allergen's first words are compared with `may`, `no`, `trace`, `traces` and `free from` as names
   are. A word ends at anything but a letter or its accent, so `Traces: soy` and `free-from soy` are
   mistakes and `noix` isn't.
-- A circle is reported at the line that closes it, with every blend on the way round.
-- Allergens are the blender's own words. They're printed in capitals, once each, sorted by character
-  code. Characters that can't be seen are dropped, apart from the two zero-width joiners that some
-  scripts are spelled with. A label without any allergens says "none declared".
-- Of the blend's allergens that differ only in those joiners, just the one that sorts first is printed.
-  One that has no such twin in the blend keeps its joiners.
 - A small mu (U+00B5 or U+03BC) in an allergen is printed as U+00B5 if the next thing that can be seen
   is a letter from a to z, in either case and with no accent. Elsewhere it gets its capital.
-- Equal weights are listed by the name that's shown, in order of character code, ignoring case.
+
+**Labels and batch sheets**
+- Rows go by their exact weights, on a batch sheet too. Equal weights go by the name that's shown, in
+  order of character code, ignoring case.
 - A listed ingredient that rounds to 0.0% is shown as <0.1%.
-- An ingredient with a loss of 100% is never listed, but its allergens are declared. If nothing at all
-  is left after drying, that's an error at the blend's first line.
-- The label mentions the cutoff only if it left something off. That may be every ingredient.
-- A raw ingredient can be named in place of a blend, and is then 100% of its label. The title is its
-  label name.
-- A batch sheet has a row for each raw ingredient that plain lines lead to, and one for each name on
-  a dried line on the way. It leaves nothing off, but a malformed cutoff is still an error.
-- A batch sheet's rows go by exact weight, then by name, then plain before dried.
+- An ingredient with a loss of 100% is never on a label, but its allergens are declared. If nothing at
+  all is left after drying, that's an error at the blend's first line.
+- A cutoff may leave off every ingredient.
+- A raw ingredient that's named in place of a blend is 100% of its label.
 - A batch's weight may have any spacing around its number and its unit.
+
+**Mistakes**
+- Every sheet that's given has to be free of mistakes, even in blends that the label doesn't use.
+- A weight of 0, a second `loss` for one ingredient and `allergens none` are mistakes.
+- Only one mistake is reported: the first malformed line, or else the first name that's defined again,
+  or else the first unknown name or empty blend, or else a circle, or else the first dried line of
+  which nothing is left. "First" goes by the order of the sheets on the command line.
+- A circle is reported at the line that closes it, with every blend on the way round.
+- A malformed cutoff is an error even with `--batch`.

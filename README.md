@@ -51,7 +51,7 @@ A sheet is UTF-8 text, with ingredients and blends in any order.
 - **A plain line is weighed before drying,** even if it names a blend.
 - **A line like `dried 300 g Fruit mix` is weighed after drying,** and loses nothing more. A blend's
   300 g is divided by its exact dried weights. `300 g dried fig` is a plain line that names "dried fig".
-  A dried line is a mistake if every ingredient in what it names has a loss of 100%.
+  A dried line is a mistake if every ingredient in what it names, at any depth, has a loss of 100%.
 - **A comment whose first word is `ingredient` or `blend` ends the definition above it,** as the heading
   would. Only comments and blank lines may follow until the next heading, so comment out the whole of
   a definition. `# blend these well` counts too, but `# Blend these well` doesn't.
@@ -110,6 +110,8 @@ read, and 3 if the label couldn't be written.
   allergen, and `nuts "almond, pecan"` is two, which are sorted apart.
 - **Other wordings and languages for "may contain" aren't caught.** `might contain peanuts` and
   `sans gluten` are sorted like any allergen, and can seem to cover those that follow.
+- **A qualifier behind a sign isn't caught either,** as in `*may contain peanuts` or
+  `(may contain) peanuts`, since the allergen doesn't begin with the word.
 - **A point always starts the decimals,** so `1.000 g` is one gram, and not a thousand.
 - **Names that only look alike are different,** such as `Lady's mantle` with a straight apostrophe and
   with a curly one. If both are defined, a blend gets only the allergens of the one that it names.

@@ -61,7 +61,7 @@ pub spec fn left_of(book: Book, item: Int, sample: Int) -> Int {
 
   if not 0 <= item < book.items.size { return 0 }
   if book.items[item].contents is :ingredient(raw) {
-    return sample / hundred_percent * (hundred_percent - raw.loss)
+    return sample / hundred_percent * (hundred_percent - (raw.loss else 0))
   }
 
   parts = book.items[item].parts()
@@ -231,7 +231,7 @@ fn dry_samples(book: Book, is_used: [Bool], batch: Nat, sample: Nat) -> List<Nat
 
     if not is_used[at] { continue }
     left[at] = match item.contents {
-      :ingredient(raw) => batch.mul(Nat.from_u64(u64(hundred_percent - raw.loss)))
+      :ingredient(raw) => batch.mul(Nat.from_u64(u64(raw.share_left())))
       :blend(_) => dry_blend(book, at, left, sample)
     }
   }

@@ -115,9 +115,9 @@ pub fn make(book: Book, root: Size, cutoff: Percent) -> Label {
   blend = book.items[root]
   dried = weights.dried_weights(book, root)
   total = weights.add_up(dried)
+  prove total.value() == finished
   if total.is_zero() { fail nothing_left(blend, blend.place) }
 
-  prove total.value() == finished
   spec unmerged = dried
   merged = merge_by_name(book, dried)
   proof names_are_held(book, root, unmerged, merged)

@@ -5,7 +5,7 @@ part proofs/sheet
 import big { Nat }
 import unicode
 import ./brackets
-import ./numbers { Percent }
+import ./numbers { Percent, hundred_percent }
 import ./spelling
 import ./syntax { kind_of, words_from, words_on }
 
@@ -22,8 +22,11 @@ pub Problem is Shown {
   fn text(self) -> Text { "{@place}: {@message}" }
 }
 
-// `label` is the name that a customer knows it by.
-pub data Ingredient { label: Text? = none, loss: Percent = 0, allergens: List<Text> = [] }
+// `label` is the name that a customer knows it by. It and `loss` are none if no line gives them.
+pub data Ingredient { label: Text? = none, loss: Percent? = none, allergens: List<Text> = [] }
+
+// The share of its weight that's left after drying.
+pub fn Ingredient.share_left(self) -> Percent { hundred_percent - (@loss else 0) }
 
 // One line of a blend. Its weight is in nanograms, and was taken after drying if `is_dried`.
 pub data Portion { name: Text, weight: Nat, is_dried: Bool, place: Place }
@@ -43,6 +46,10 @@ type Line =
 
 spec fn label_names_of(raw: Ingredient) -> [[u8]] {
   if raw.label is some(name) { [name.bytes] } else { [] }
+}
+
+spec fn losses_of(raw: Ingredient) -> [Int] {
+  if raw.loss is some(loss) { [loss] } else { [] }
 }
 
 // Each heading before `end` gives one definition, which has all that's written between it and the
@@ -74,7 +81,7 @@ spec fn is_written_on(definition: Definition, file: Str, lines: [[u8]], end: Int
       :ingredient(raw) => kind_of(heading) is :ingredient
         and label_names_of(raw) == lines[start..end].flat_map(line => syntax.label_names_on(line))
         and raw.allergens == lines[start..end].flat_map(line => syntax.allergens_on(line))
-        and raw.loss == lines[start..end].sum(line => syntax.loss_on(line) else 0)
+        and losses_of(raw) == lines[start..end].flat_map(line => syntax.losses_on(line))
       :blend(portions) => kind_of(heading) is :blend
         and portions.map(portion => portion.place.line - 1)
           == syntax.portion_lines(lines, start, end)
@@ -128,14 +135,14 @@ pub fn parse(file: Str, contents: [u8]) -> List<Definition> {
       and syntax.has_no_mistake_before(lines, problem.place.line - 1)
   }
 
-  var definitions = List<Definition>(), has_loss = false, line_number = 0
+  var definitions = List<Definition>(), line_number = 0
   var ending_comment: Int? = none  // the line of a commented-out heading, until the next real one
   for bytes in (contents.strip_prefix("\u{feff}") else contents).split('\n') {
     invariant 0 <= line_number <= lines.size and _rest.remaining() == lines[line_number..]
     invariant syntax.has_no_mistake_before(lines, line_number)
-    invariant has_loss == syntax.follows(lines, line_number, :loss)
     invariant if definitions.last()?.body is some(:ingredient(raw)) {
       (raw.label is not none) == syntax.follows(lines, line_number, :label)
+        and (raw.loss is not none) == syntax.follows(lines, line_number, :loss)
     }
 
     invariant (definitions.last()?.body is some(:ingredient(_)))
@@ -151,7 +158,6 @@ pub fn parse(file: Str, contents: [u8]) -> List<Definition> {
 
     // The definitions so far are those of the lines so far.
     invariant is_read_up_to(definitions, file, lines, line_number)
-    invariant if definitions.last()?.body is some(:ingredient(raw)) { has_loss or raw.loss == 0 }
 
     prove bytes == lines[line_number]
     spec before = definitions
@@ -168,7 +174,6 @@ pub fn parse(file: Str, contents: [u8]) -> List<Definition> {
       :heading(definition) => {
         definitions.push(definition)
         ending_comment = none
-        has_loss = false
       }
       :label(name) => {
         edit ingredient = last_ingredient(edit definitions) else fail misplaced(place, "label")
@@ -180,12 +185,11 @@ pub fn parse(file: Str, contents: [u8]) -> List<Definition> {
       }
       :loss(loss) => {
         edit ingredient = last_ingredient(edit definitions) else fail misplaced(place, "loss")
-        if has_loss {
+        if ingredient.loss is not none {
           fail Problem { place, message: "this ingredient already has a loss" }
         }
 
         ingredient.loss = loss
-        has_loss = true
       }
       :allergens(allergens) => {
         edit ingredient = last_ingredient(edit definitions) else fail misplaced(place, "allergens")
@@ -239,7 +243,7 @@ spec fn is_meaning_of(line: Line, place: Place, bytes: [u8]) -> Bool {
       and match definition.body {
         :ingredient(raw) => kind_of(bytes) is :ingredient
           and raw.label is none
-          and raw.loss == 0
+          and raw.loss is none
           and raw.allergens.is_empty()
         :blend(portions) => kind_of(bytes) is :blend and portions.is_empty()
       }

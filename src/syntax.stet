@@ -115,6 +115,10 @@ pub spec fn loss_on(line: [u8]) -> Int? {
   if kind_of(line) is :loss { percent_in(words_from(line, 1)) } else { none }
 }
 
+pub spec fn losses_on(line: [u8]) -> [Int] {
+  if loss_on(line) is some(loss) { [loss] } else { [] }
+}
+
 pub spec fn starts_with_dried(words: [Str]) -> Bool { words.size > 0 and words[0] == "dried" }
 
 // After any `dried`, a blend's line has a number, a unit and at least one word of a name.

@@ -32,7 +32,7 @@ pub spec fn dried_batch(book: Book, root: Int) -> Int {
 // 100,000,000 times over, so that it's whole.
 pub spec fn once_dry(book: Book, item: Int, plain: Int, dried: Int) -> Int {
   :ingredient(raw) = book.items.get(item)?.contents else return dried * hundred_percent
-  plain * (hundred_percent - raw.loss) + dried * hundred_percent
+  plain * (hundred_percent - (raw.loss else 0)) + dried * hundred_percent
 }
 
 pub spec fn is_ingredient(book: Book, item: Int) -> Bool {
@@ -139,7 +139,7 @@ pub fn after_drying(book: Book, take weights: Weights) -> List<Nat> {
   var finished = take weights.plain
   for at, item in book.items {
     if item.contents is :ingredient(ingredient) {
-      finished[at] = finished[at].mul(Nat.from_u64(u64(hundred_percent - ingredient.loss)))
+      finished[at] = finished[at].mul(Nat.from_u64(u64(ingredient.share_left())))
     }
 
     if not weights.dried[at].is_zero() {

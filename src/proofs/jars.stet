@@ -366,7 +366,12 @@ proof fn left_splits(book: Book, root: Int, item: Int, end: Int) {
   if item < end - 1 {
     left_splits(book, root, item, end - 1)
   } else if book.items[item].contents is :ingredient(raw) {
-    divisors.of_sum(rest, 0, batch_for(book, root, book.items.size), hundred_percent - raw.loss)
+    divisors.of_sum(
+      rest,
+      0,
+      batch_for(book, root, book.items.size),
+      hundred_percent - (raw.loss else 0),
+    )
   } else {
     count = book.items[item].parts().size
     weights.total_is_positive(book.items[item].parts())

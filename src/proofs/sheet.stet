@@ -15,7 +15,7 @@ spec fn is_extended_by(before: Definition, after: Definition, line: Line) -> Boo
     :loss(loss) => before.body is :ingredient(had)
       and after.body is :ingredient(has)
       and has.label == had.label
-      and had.loss == 0
+      and had.loss is none
       and has.loss == loss
       and has.allergens == had.allergens
     :allergens(allergens) => before.body is :ingredient(had)

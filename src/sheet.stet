@@ -52,19 +52,20 @@ spec fn losses_of(raw: Ingredient) -> [Int] {
   if raw.loss is some(loss) { [loss] } else { [] }
 }
 
-// Each heading before `end` gives one definition, which has all that's written between it and the
-// next.
+// Each real heading before `end` gives one definition, which has all that's written between it and
+// the next.
 spec fn is_read_up_to(definitions: [Definition], file: Str, lines: [[u8]], end: Int) -> Bool {
   0 <= end <= lines.size
-    and definitions.map(definition => definition.place.line - 1) == syntax.headings(lines, end)
+    and definitions.map(definition => definition.place.line - 1)
+      == syntax.definition_lines(lines, end)
     and every n, definition in definitions {
-      is_written_on(
-        definition,
-        file,
-        lines,
-        if n + 1 < definitions.size { definitions[n + 1].place.line - 1 } else { end },
-      )
+      is_written_on(definition, file, lines, end_of(definitions, n, end))
     }
+}
+
+// Where the definition after number `n` starts, or `end` if there's none.
+spec fn end_of(definitions: [Definition], n: Int, end: Int) -> Int {
+  if 0 <= n + 1 < definitions.size { definitions[n + 1].place.line - 1 } else { end }
 }
 
 // Whether a definition says just what its heading does, and the lines from there up to `end`.
@@ -93,26 +94,24 @@ spec fn is_written_on(definition: Definition, file: Str, lines: [[u8]], end: Int
     }
 }
 
-spec fn keeps_allergens(definitions: [Definition], lines: [[u8]], end: Int) -> Bool {
-  end <= lines.size and every at in 0..end {
-    syntax.allergens_on(lines[at]).is_empty() or any definition in definitions {
-      syntax.heading_above(lines, at) == definition.place.line - 1
-        and definition.body is :ingredient(raw)
-        and every allergen in syntax.allergens_on(lines[at]) {
-          any kept in raw.allergens { kept == allergen }
-        }
-    }
+// Whether the ingredient above a line has all the allergens on it.
+spec fn keeps_allergens(definitions: [Definition], lines: [[u8]], at: Int) -> Bool {
+  if not 0 <= at < lines.size { return false }
+  syntax.allergens_on(lines[at]).is_empty() or any definition in definitions {
+    syntax.heading_above(lines, at) == definition.place.line - 1
+      and definition.body is :ingredient(raw)
+      and every allergen in syntax.allergens_on(lines[at]) {
+        any kept in raw.allergens { kept == allergen }
+      }
   }
 }
 
-// Whether each definition says just what's written above any commented-out heading that follows it.
-spec fn stops_at_comments(definitions: [Definition], file: Str, lines: [[u8]], end: Int) -> Bool {
-  end <= lines.size and every at in 0..end {
-    every definition in definitions {
-      if syntax.is_commented_heading(lines[at])
-          and syntax.heading_above(lines, at) == definition.place.line - 1 {
-        is_written_on(definition, file, lines, at)
-      }
+// If a line is a commented-out heading, the definition above says just what's written up to there.
+spec fn stops_at_comment(definitions: [Definition], file: Str, lines: [[u8]], at: Int) -> Bool {
+  0 <= at < lines.size and every definition in definitions {
+    if kind_of(lines[at]) is :commented_heading
+        and syntax.heading_above(lines, at) == definition.place.line - 1 {
+      is_written_on(definition, file, lines, at)
     }
   }
 }
@@ -123,10 +122,14 @@ pub fn parse(file: Str, contents: [u8]) -> List<Definition> {
   claim if succeeds { is_read_up_to(result, file, lines, lines.size) }
 
   // No allergen is dropped, or given to another ingredient.
-  claim if succeeds { keeps_allergens(result, lines, lines.size) }
+  claim if succeeds {
+    every at in 0..lines.size { keeps_allergens(result, lines, at) }
+  }
 
   // A line under a commented-out heading never changes the ingredient or the blend above it.
-  claim if succeeds { stops_at_comments(result, file, lines, lines.size) }
+  claim if succeeds {
+    every at in 0..lines.size { stops_at_comment(result, file, lines, at) }
+  }
 
   // An error points to the first line that's at fault.
   claim if fails problem {
@@ -135,88 +138,78 @@ pub fn parse(file: Str, contents: [u8]) -> List<Definition> {
       and syntax.has_no_mistake_before(lines, problem.place.line - 1)
   }
 
-  var definitions = List<Definition>(), line_number = 0
-  var ending_comment: Int? = none  // the line of a commented-out heading, until the next real one
-  for bytes in (contents.strip_prefix("\u{feff}") else contents).split('\n') {
-    invariant 0 <= line_number <= lines.size and _rest.remaining() == lines[line_number..]
-    invariant syntax.has_no_mistake_before(lines, line_number)
-    invariant if definitions.last()?.body is some(:ingredient(raw)) {
-      (raw.label is not none) == syntax.follows(lines, line_number, :label)
-        and (raw.loss is not none) == syntax.follows(lines, line_number, :loss)
-    }
+  var reader = Reader {}
+  for at, bytes in (contents.strip_prefix("\u{feff}") else contents).split('\n') {
+    invariant at <= lines.size and _rest.remaining() == lines[at..]
+    invariant reader.has_read(file, lines, at)
 
-    invariant (definitions.last()?.body is some(:ingredient(_)))
-      == syntax.is_under(lines, line_number, :ingredient)
-    invariant (definitions.last()?.body is some(:blend(_)))
-      == syntax.is_under(lines, line_number, :blend)
-    invariant syntax.heading_above(lines, line_number)
-      == definitions.last().map(last => last.place.line - 1)
-    invariant keeps_allergens(definitions, lines, line_number)
-    invariant (ending_comment is not none) == syntax.is_commented_out(lines, line_number)
-    invariant ends_with_latest(definitions)
-    invariant stops_at_comments(definitions, file, lines, line_number)
-
-    // The definitions so far are those of the lines so far.
-    invariant is_read_up_to(definitions, file, lines, line_number)
-
-    prove bytes == lines[line_number]
-    spec before = definitions
-    line_number += 1
-    place = Place { file, line: line_number }
+    prove bytes == lines[at]
+    proof knows_heading(reader, file, lines, at)
+    place = Place { file, line: at + 1 }
     line = parse_line(place, bytes)
-    if ending_comment is some(comment) and line is not :blank | :commented_heading | :heading(_) {
-      fail under_comment(place, comment)
-    }
-
-    match line {
-      :blank => {}
-      :commented_heading => ending_comment = line_number
-      :heading(definition) => {
-        definitions.push(definition)
-        ending_comment = none
-      }
-      :label(name) => {
-        edit ingredient = last_ingredient(edit definitions) else fail misplaced(place, "label")
-        if ingredient.label is not none {
-          fail Problem { place, message: "this ingredient already has a label name" }
-        }
-
-        ingredient.label = name
-      }
-      :loss(loss) => {
-        edit ingredient = last_ingredient(edit definitions) else fail misplaced(place, "loss")
-        if ingredient.loss is not none {
-          fail Problem { place, message: "this ingredient already has a loss" }
-        }
-
-        ingredient.loss = loss
-      }
-      :allergens(allergens) => {
-        edit ingredient = last_ingredient(edit definitions) else fail misplaced(place, "allergens")
-        ingredient.allergens.extend(allergens)
-      }
-      :portion(portion) => {
-        edit portions = last_blend(edit definitions)
-          else fail Problem { place, message: "a weight belongs under a `blend` line" }
-        portions.push(portion)
-      }
-    }
-
-    proof after_line(before, definitions, file, lines, line_number - 1, place, line)
-    proof still_stops(before, definitions, file, lines, line_number - 1)
+    spec (before, added) = (reader.definitions, line)
+    reader.add(place, line)
+    proof after_line(before, reader.definitions, file, lines, at, place, added)
   }
 
-  definitions
+  proof allergens_are_kept(reader.definitions, file, lines)
+  proof comments_end_definitions(reader.definitions, file, lines)
+  reader.definitions
 }
 
-fn last_ingredient(definitions: [Definition]) -> edit Ingredient? {
-  :ingredient(ingredient) = edit (try definitions.last()).body else return none
+// What the lines so far have said.
+data Reader {
+  definitions: List<Definition> = [],
+  commented_heading: Int? = none,  // the number of the last heading's line, if it's commented out
+}
+
+// Fails if the line can't stand under the last heading.
+fn Reader.add(edit self, place: Place, take line: Line) {
+  if @commented_heading is some(comment) and line is not :blank | :commented_heading | :heading(_) {
+    fail under_comment(place, comment)
+  }
+
+  match take line {
+    :blank => {}
+    :commented_heading => @commented_heading = place.line
+    :heading(definition) => {
+      @definitions.push(definition)
+      @commented_heading = none
+    }
+    :label(name) => {
+      edit ingredient = @last_ingredient() else fail misplaced(place, "label")
+      if ingredient.label is not none { fail repeated(place, "a label name") }
+      ingredient.label = name
+    }
+    :loss(loss) => {
+      edit ingredient = @last_ingredient() else fail misplaced(place, "loss")
+      if ingredient.loss is not none { fail repeated(place, "a loss") }
+      ingredient.loss = loss
+    }
+    :allergens(allergens) => {
+      edit ingredient = @last_ingredient() else fail misplaced(place, "allergens")
+      ingredient.allergens.append(allergens)
+    }
+    :portion(portion) => {
+      edit portions = @last_blend()
+        else fail Problem { place, message: "a weight belongs under a `blend` line" }
+      portions.push(portion)
+    }
+  }
+}
+
+fn Reader.last_ingredient(self) -> edit Ingredient? {
+  :ingredient(ingredient) = edit (try @definitions.last()).body else return none
   ingredient
 }
 
-fn last_blend(definitions: [Definition]) -> edit List<Portion>? {
-  :blend(portions) = edit (try definitions.last()).body else return none
+fn Reader.last_blend(self) -> edit List<Portion>? {
+  :blend(portions) = edit (try @definitions.last()).body else return none
   portions
+}
+
+fn repeated(place: Place, what: Str) -> Problem {
+  Problem { place, message: "this ingredient already has {what}" }
 }
 
 fn misplaced(place: Place, keyword: Str) -> Problem {
@@ -236,8 +229,8 @@ spec fn is_portion_on(portion: Portion, line: [u8]) -> Bool {
 
 spec fn is_meaning_of(line: Line, place: Place, bytes: [u8]) -> Bool {
   match line {
-    :blank => kind_of(bytes) is :blank and not syntax.is_commented_heading(bytes)
-    :commented_heading => syntax.is_commented_heading(bytes)
+    :blank => kind_of(bytes) is :blank
+    :commented_heading => kind_of(bytes) is :commented_heading
     :heading(definition) => definition.place == place
       and definition.name == words_from(bytes, 1)
       and match definition.body {

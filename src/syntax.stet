@@ -29,13 +29,39 @@ pub spec fn words_from(line: [u8], start: Int) -> [u8] {
   if 0 <= start <= words.size { words[start..].join(" ") } else { [] }
 }
 
-pub spec type Kind = blank | ingredient | blend | label | loss | allergens | portion
+// What can be seen of a word of a comment, after any `#` signs. All of ASCII can be seen.
+pub spec fn uncommented(word: Str) -> [u8] {
+  if word.size > Size.max_items() { return [] }
+  is_tidied = not word.is_ascii() and spelling.tidy(word, false) returns _
+  seen = if is_tidied { spelling.tidy(word, false).bytes } else { word.bytes }
+  seen[seen.find_where(byte => byte != '#') else seen.size..]
+}
+
+pub spec fn starts_as_heading(comment: [Str]) -> Bool {
+  any n, word in comment {
+    (uncommented(word) == "ingredient" or uncommented(word) == "blend")
+      and every earlier in 0..n { uncommented(comment[earlier]).is_empty() }
+  }
+}
+
+pub spec type Kind =
+  | blank
+  | ingredient
+  | blend
+  | commented_heading
+  | label
+  | loss
+  | allergens
+  | portion
 
 pub spec fn kind_of(line: [u8]) -> Kind {
   opaque
 
   first = words_on(line).first() else return :blank
-  if first.starts_with("#") { return :blank }
+  if first.starts_with("#") {
+    return if starts_as_heading(words_on(line)) { :commented_heading } else { :blank }
+  }
+
   if first == "ingredient" { return :ingredient }
   if first == "blend" { return :blend }
   if first == "label" { return :label }
@@ -141,7 +167,7 @@ pub spec fn is_well_formed(line: [u8]) -> Bool {
 
   text = text_of(line) else return false
   is_printable(text) and match kind_of(line) {
-    :blank => true
+    :blank | :commented_heading => true
     :ingredient | :blend | :label => is_name(words_from(line, 1))
     :loss => loss_on(line) is not none
     :allergens => is_allergen_list(words_from(line, 1))
@@ -154,40 +180,21 @@ pub spec fn lines_of(contents: [u8]) -> [[u8]] {
   (if contents.starts_with("\u{feff}") { contents[3..] } else { contents }).parts('\n')
 }
 
-pub spec fn is_heading(line: [u8]) -> Bool { kind_of(line) is :ingredient | :blend }
+pub spec fn starts_definition(line: [u8]) -> Bool { kind_of(line) is :ingredient | :blend }
 
-// What can be seen of a word of a comment, after any `#` signs. All of ASCII can be seen.
-pub spec fn uncommented(word: Str) -> [u8] {
-  if word.size > Size.max_items() { return [] }
-  is_tidied = not word.is_ascii() and spelling.tidy(word, false) returns _
-  seen = if is_tidied { spelling.tidy(word, false).bytes } else { word.bytes }
-  seen[seen.find_where(byte => byte != '#') else seen.size..]
+pub spec fn is_heading(line: [u8]) -> Bool {
+  starts_definition(line) or kind_of(line) is :commented_heading
 }
 
-pub spec fn starts_as_heading(comment: [Str]) -> Bool {
-  any n, word in comment {
-    (uncommented(word) == "ingredient" or uncommented(word) == "blend")
-      and every earlier in 0..n { uncommented(comment[earlier]).is_empty() }
-  }
-}
-
-pub spec fn is_commented_heading(line: [u8]) -> Bool {
-  opaque
-
-  claim not result or kind_of(line) is :blank
-
-  kind_of(line) is :blank and starts_as_heading(words_on(line))
-}
-
-pub spec fn headings(lines: [[u8]], end: Int) -> [Int] {
-  range_list(0, end).filter(at => is_heading(lines.get(at) else []))
+pub spec fn definition_lines(lines: [[u8]], end: Int) -> [Int] {
+  range_list(0, end).filter(at => starts_definition(lines.get(at) else []))
 }
 
 pub spec fn portion_lines(lines: [[u8]], start: Int, end: Int) -> [Int] {
   range_list(start, end).filter(at => kind_of(lines.get(at) else []) is :portion)
 }
 
-// Where the nearest heading above a line is.
+// Where the nearest heading above a line is, even if it's commented out.
 pub spec fn heading_above(lines: [[u8]], at: Int) -> Int? {
   claim if result is some(heading) { 0 <= heading < at <= lines.size }
 
@@ -205,18 +212,10 @@ pub spec fn follows(lines: [[u8]], at: Int, kind: Kind) -> Bool {
     and any n in heading + 1..at { kind_of(lines[n]) == kind }
 }
 
-// Whether a line comes after a commented-out heading, with no real one between them.
-pub spec fn is_commented_out(lines: [[u8]], at: Int) -> Bool {
-  if not 0 < at <= lines.size or is_heading(lines[at - 1]) { return false }
-  is_commented_heading(lines[at - 1]) or is_commented_out(lines, at - 1)
-}
-
 pub spec fn is_mistake(lines: [[u8]], at: Int) -> Bool {
   if not 0 <= at < lines.size { return false }
-  is_content = kind_of(lines[at]) is not :blank | :ingredient | :blend
-  if is_content and is_commented_out(lines, at) { return true }
   not is_well_formed(lines[at]) or match kind_of(lines[at]) {
-    :blank | :ingredient | :blend => false
+    :blank | :ingredient | :blend | :commented_heading => false
     :label => not is_under(lines, at, :ingredient) or follows(lines, at, :label)
     :loss => not is_under(lines, at, :ingredient) or follows(lines, at, :loss)
     :allergens => not is_under(lines, at, :ingredient)

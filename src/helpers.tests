@@ -8,6 +8,19 @@ pub fn book_with_top(text: Str) -> (Book, Size) {
   (linked, top)
 }
 
+// Returns the sheet's error as it's printed, or none if it has none.
+pub fn error_in(contents: [u8]) -> Text? {
+  _ = sheet.parse("a.tea", contents) catch problem { return "{problem}" }
+  none
+}
+
+// Returns the allergens of an ingredient that has these lines.
+pub fn allergens_of(lines: Str) -> List<Text> {
+  definitions = sheet.parse("a.tea", "ingredient A\n{lines}")
+  :ingredient(ingredient) = definitions[0].body else panic("the sheet starts with an ingredient")
+  ingredient.allergens
+}
+
 // Characters that can't be seen. The marks that change the direction of text are left out, since a
 // sheet may not have them at all.
 pub const joiners: List<Text> = ["\u{200c}", "\u{200d}"]

@@ -1,9 +1,9 @@
 // Lays a label or a batch sheet out as text.
 import big { Nat }
 import unicode
+import ./allergen_text
 import ./batch { Batch, Row }
 import ./label { Entry, Label, Tenths }
-import ./nesting
 import ./numbers
 
 spec fn percentage(share: Int) -> [u8] {
@@ -91,7 +91,7 @@ pub spec fn shows_batch(text: [u8], sheet: Batch) -> Bool {
 // Whether a text ends with a list that has this allergen, or a twin of it that sorts first.
 pub spec fn declares(text: [u8], allergen: Text) -> Bool {
   any all: List<Text> {
-    nesting.has_twin(all, allergen) and text.ends_with("\nAllergens: " + all.join(", ") + "\n")
+    allergen_text.covers(all, allergen) and text.ends_with("\nAllergens: " + all.join(", ") + "\n")
   }
 }
 
@@ -102,7 +102,7 @@ pub fn render(label: Label) -> Text {
   claim label.allergens.is_empty()
     or result.ends_with("\nAllergens: {label.allergens.join(", ")}\n")
   claim every allergen: Text {
-    if nesting.has_twin(label.allergens, allergen) { declares(result, allergen) }
+    if allergen_text.covers(label.allergens, allergen) { declares(result, allergen) }
   }
 
   "{label.title}\n\n{ingredient_lines(label)}\n{allergen_line(label.allergens)}"
@@ -138,7 +138,7 @@ fn entry_rows(entries: [Entry]) -> Text {
 pub fn render_batch(sheet: Batch) -> Text {
   claim shows_batch(result, sheet)
   claim every allergen: Text {
-    if nesting.has_twin(sheet.allergens, allergen) { declares(result, allergen) }
+    if allergen_text.covers(sheet.allergens, allergen) { declares(result, allergen) }
   }
 
   heading = "To make {sheet.target.number} {sheet.target.unit} after drying, weigh out:"

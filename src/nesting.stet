@@ -1,7 +1,7 @@
 // What's in a blend, at any depth. Nothing here looks at a weight, so no amount is too small.
+import ./allergen_text
 import ./book { Book }
 import ./numbers { hundred_percent }
-import ./spelling { twin_key }
 
 // Whether `inner` is `outer` itself, or is in one of its parts, at any depth.
 pub spec fn is_in(book: Book, inner: Int, outer: Int) -> Bool {
@@ -23,20 +23,9 @@ pub spec fn has_allergen(book: Book, root: Int, allergen: Text) -> Bool {
 pub spec fn are_allergens_of(book: Book, root: Int, listed: [Text]) -> Bool {
   (every allergen in listed { has_allergen(book, root, allergen) })
     and (every allergen: Text {
-      if has_allergen(book, root, allergen) { has_twin(listed, allergen) }
+      if has_allergen(book, root, allergen) { allergen_text.covers(listed, allergen) }
     })
-    and is_sorted_without_twins(listed)
-}
-
-// Whether a list has an allergen itself, or a twin that sorts before it.
-pub spec fn has_twin(listed: [Text], allergen: Text) -> Bool {
-  any twin in listed { twin_key(twin) == twin_key(allergen) and twin <= allergen }
-}
-
-spec fn is_sorted_without_twins(listed: [Text]) -> Bool {
-  (every at in 1..listed.size { listed[at - 1] < listed[at] }) and every at in 0..listed.size {
-    every earlier in 0..at { twin_key(listed[earlier]) != twin_key(listed[at]) }
-  }
+    and allergen_text.is_sorted_without_twins(listed)
 }
 
 // Whether every ingredient in an item has a loss of 100%.
@@ -124,31 +113,7 @@ pub fn allergens(book: Book, root: Size) -> List<Text> {
     }
   }
 
-  first_of_twins(found.keys().sorted())
-}
-
-fn first_of_twins(take sorted: List<Text>) -> List<Text> {
-  proved require every at in 1..sorted.size { sorted[at - 1] < sorted[at] }
-  claim every allergen in result { (old sorted).has(allergen) }
-  claim every allergen in old sorted { has_twin(result, allergen) }
-  claim is_sorted_without_twins(result)
-
-  if not sorted.any(allergen => spelling.has_joiner(allergen)) { return sorted }
-
-  var kept = List<Text>(), seen = Set<Text>()
-  for at, allergen in sorted {
-    invariant every twin in kept { sorted.has(twin) and at > 0 and twin <= sorted[at - 1] }
-    invariant every n in 0..at { has_twin(kept, sorted[n]) }
-    invariant every key: Text {
-      seen.has(key) == any twin in kept { twin_key(twin) == key }
-    }
-
-    invariant is_sorted_without_twins(kept)
-
-    if seen.add(spelling.without_joiners(allergen)) { kept.push(allergen) }
-  }
-
-  kept
+  allergen_text.first_of_twins(found.keys().sorted())
 }
 
 // Whether each marked item, from `start` on, has all its parts marked.

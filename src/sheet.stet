@@ -4,7 +4,7 @@ part proofs/sheet
 
 import big { Nat }
 import unicode
-import ./brackets
+import ./allergen_text
 import ./numbers { Percent, hundred_percent }
 import ./spelling
 import ./syntax { kind_of, words_from, words_on }
@@ -324,64 +324,10 @@ fn parse_loss(place: Place, text: Str) -> Percent {
     else fail Problem { place, message: "expected a loss {numbers.percent_hint}" }
 }
 
-const digits_hint = "a comma can't stand between digits: write 0.5 or 1000, or put a space after it"
-
-const brackets_hint =
-  "an allergen has to close its brackets before any comma, as in `nuts (almond and pecan)`"
-
-const qualifier_hint =
-  "an allergen can't begin with `may`, `no`, `trace`, `traces` or `free from`: "
-    + "name it first, as in `peanuts (may contain)`"
-
-// Allergens are kept in capitals, as the label prints them, so that "Milk" and "milk" are one.
-// The label sorts them, so a comma inside one would scatter its pieces among the others, and a
-// "may contain" before one would seem to cover those that land after it.
 fn parse_allergens(place: Place, text: Str) -> List<Text> {
-  spec written = syntax.allergens_in(text)
-  claim succeeds == syntax.is_allergen_list(text)
-  claim if succeeds { result == written }
   claim if fails problem { problem.place == place }
 
-  // Each allergen has all that's visible between its commas, in order, and nothing more.
-  claim if succeeds {
-    result.size == text.parts(',').size
-      and every n, part in text.parts(',') { syntax.is_kept_whole(part, result[n]) }
-  }
-
-  if spelling.has_comma_between_digits(text) { fail Problem { place, message: digits_hint } }
-
-  var allergens = List<Text>()
-  for word in text.split(',') {
-    spec done = written.size - _rest.remaining().size
-
-    invariant 0 <= done and _rest.remaining() == text.parts(',')[done..]
-    invariant allergens == written[..done]
-    invariant every allergen in allergens { syntax.is_allergen(allergen) }
-
-    allergen = unicode.nfc(spelling.capitals(spelling.tidy(word, keeps_joiners: true)))
-    prove allergen == written[allergens.size]
-    key = spelling.key(allergen)
-    if key.is_empty() {
-      fail Problem { place, message: "an allergen's name is missing" }
-    }
-
-    if key == "none" {
-      fail Problem { place, message: "if there are no allergens, leave this line out" }
-    }
-
-    if brackets.leaves_one_open(allergen) { fail Problem { place, message: brackets_hint } }
-    if spelling.begins_with_qualifier(key) { fail Problem { place, message: qualifier_hint } }
-
-    allergens.push(allergen)
-  }
-
-  if brackets.enclose_comma(text) { fail Problem { place, message: brackets_hint } }
-
-  prove every n, part in text.parts(',') { syntax.is_kept_whole(part, allergens[n]) } by {
-    syntax.keeps_whole(part)
-  }
-
-  allergens
+  allergen_text.parse_list(text) catch mistake { fail Problem { place, message: mistake.message } }
 }
 
 const line_hint =

@@ -1,7 +1,7 @@
-// What the lines of a sheet mean, and which of them are mistakes, for the claims in sheet.stet.
-// None of this runs, and none of it may call the parser that it judges.
+// What the lines of a sheet mean, and which of them are mistakes, for the claims in sheet.stet and
+// allergen_text.stet. None of this runs, and none of it may call the parsers that it judges.
 import unicode
-import ./brackets
+import ./allergen_text
 import ./naming { key_of }
 import ./numbers { percent_in, weight_in }
 import ./spelling { characters_of, visible_in }
@@ -74,9 +74,9 @@ pub spec fn in_capitals(written: [u8]) -> [u8] {
   if written.size <= Size.max_items()
       and written.utf8() is some(text)
       and spelling.tidy(text, true) returns _
-      and spelling.capitals(spelling.tidy(text, true)) returns _
-      and unicode.nfc(spelling.capitals(spelling.tidy(text, true))) returns _ {
-    unicode.nfc(spelling.capitals(spelling.tidy(text, true)))
+      and allergen_text.capitals(spelling.tidy(text, true)) returns _
+      and unicode.nfc(allergen_text.capitals(spelling.tidy(text, true))) returns _ {
+    unicode.nfc(allergen_text.capitals(spelling.tidy(text, true)))
   } else {
     []
   }
@@ -87,9 +87,9 @@ pub spec fn in_capitals(written: [u8]) -> [u8] {
 pub spec fn is_kept_whole(written: [u8], allergen: [u8]) -> Bool {
   written.size <= Size.max_items() and written.utf8() is some(text) and any tidied: Text {
     visible_in(characters_of(tidied)) == visible_in(characters_of(text))
-      and spelling.capitals(tidied) returns _
-      and unicode.nfc(spelling.capitals(tidied)) returns _
-      and allergen == unicode.nfc(spelling.capitals(tidied))
+      and allergen_text.capitals(tidied) returns _
+      and unicode.nfc(allergen_text.capitals(tidied)) returns _
+      and allergen == unicode.nfc(allergen_text.capitals(tidied))
   }
 }
 
@@ -109,19 +109,19 @@ pub spec fn is_allergen(allergen: [u8]) -> Bool {
     and allergen.utf8() is some(text)
     and key_of(text).size > 0
     and key_of(text) != "none"
-    and brackets.leaves_one_open(text) returns _
-    and not brackets.leaves_one_open(text)
-    and spelling.begins_with_qualifier(spelling.key(text)) returns _
-    and not spelling.begins_with_qualifier(spelling.key(text))
+    and allergen_text.leaves_one_open(text) returns _
+    and not allergen_text.leaves_one_open(text)
+    and allergen_text.begins_with_qualifier(spelling.key(text)) returns _
+    and not allergen_text.begins_with_qualifier(spelling.key(text))
 }
 
 pub spec fn is_allergen_list(list: [u8]) -> Bool {
   list.size <= Size.max_items()
     and list.utf8() is some(text)
-    and spelling.has_comma_between_digits(text) returns _
-    and not spelling.has_comma_between_digits(text)
-    and brackets.enclose_comma(text) returns _
-    and not brackets.enclose_comma(text)
+    and allergen_text.has_comma_between_digits(text) returns _
+    and not allergen_text.has_comma_between_digits(text)
+    and allergen_text.enclose_comma(text) returns _
+    and not allergen_text.enclose_comma(text)
     and every allergen in allergens_in(list) { is_allergen(allergen) }
 }
 

@@ -47,6 +47,24 @@ test "round, square and curly brackets of any width close one another, and no ot
     == "a.tea:2: {brackets_hint}"
 }
 
+test "a bracket that another kind has closed still can't have a comma before its own partner" {
+  expect allergens_of("allergens a (b], c]") == ["A (B]", "C]"]
+  expect error_in("ingredient A\nallergens a (b], c)") == "a.tea:2: {brackets_hint}"
+}
+
+test "of several mistakes in a list, a comma in a number comes first, and one in a pair last" {
+  (list, mistake) = each(
+    ("none, a (b, 0,5", Mistake.comma_in_number),
+    ("none, a (b", Mistake.says_none),
+    ("no a, b (c", Mistake.qualifier),
+    ("no (a", Mistake.open_bracket),
+    ("a (b, , no c)", Mistake.open_bracket),
+    ("a [b) c, d], no e", Mistake.qualifier),
+    ("a [b) c, d],", Mistake.no_name),
+  )
+  expect error_in("ingredient A\nallergens {list}") == "a.tea:2: {mistake.message}"
+}
+
 test "a comma that has a digit on just one side is between two allergens" {
   expect allergens_of("allergens E220,E221, 222 ,223") == ["E220", "E221", "222", "223"]
 }

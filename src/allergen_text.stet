@@ -38,6 +38,7 @@ pub fn parse_list(text: Str) -> List<Text> {
 
   if has_comma_between_digits(text) { fail Mistake.comma_in_number }
 
+  bracket_mistake = find_bracket_mistake(text)
   var allergens = List<Text>()
   for word in text.split(',') {
     spec done = written.size - _rest.remaining().size
@@ -51,13 +52,13 @@ pub fn parse_list(text: Str) -> List<Text> {
     key = spelling.key(allergen)
     if key.is_empty() { fail Mistake.no_name }
     if key == "none" { fail Mistake.says_none }
-    if leaves_one_open(allergen) { fail Mistake.open_bracket }
+    if bracket_mistake == allergens.size { break }  // It outranks any later mistake.
     if begins_with_qualifier(key) { fail Mistake.qualifier }
 
     allergens.push(allergen)
   }
 
-  if enclose_comma(text) { fail Mistake.open_bracket }
+  if bracket_mistake is not none { fail Mistake.open_bracket }
 
   prove every n, part in text.parts(',') { syntax.is_kept_whole(part, allergens[n]) } by {
     syntax.keeps_whole(part)
@@ -131,41 +132,38 @@ fn look_up(character: Char) -> Bracket? {
 }
 
 // Round, square and curly brackets may close one another. Any other needs its own partner.
-pub fn leaves_one_open(allergen: Str) -> Bool {
-  var common_depth = 0, depths = Map<Char, Int>()
-  for character in allergen.chars {
-    bracket = bracket_of(character) else continue
-    edit depth = if bracket.pair is '(' | '[' | '{' {
-      common_depth
-    } else {
-      depths.get_or_insert(bracket.pair, 0)
+fn is_common(pair: Char) -> Bool { pair is '(' | '[' | '{' }
+
+// Returns the position of the first allergen that leaves a bracket open. If none does, a comma may
+// still stand between partners, as in "[a) almond, b) pecan]", and that counts as past the last.
+pub fn find_bracket_mistake(list: Str) -> Int? {
+  has_comma = list.has(',')
+
+  // For each bracket that has no partner yet, this has the position of its allergen.
+  var waiting = Map<Char, List<Int>>()
+  var open_common = 0, spans_comma = false, position = 0
+  for allergen in list.split(',') {
+    for character in allergen.chars {
+      bracket = bracket_of(character) else continue
+      if is_common(bracket.pair) {
+        if bracket.is_opening { open_common += 1 } else if open_common > 0 { open_common -= 1 }
+        if not has_comma { continue }  // Its partner can't matter, and finding it takes time.
+      }
+
+      edit starts = waiting.get_or_insert(bracket.pair, [])
+      if bracket.is_opening {
+        starts.push(position)
+      } else if starts.pop() is some(start) and start < position {
+        spans_comma = true
+      }
     }
 
-    if bracket.is_opening { depth += 1 } else if depth > 0 { depth -= 1 }
+    lacks_partner = waiting.any((pair, starts) => not is_common(pair) and not starts.is_empty())
+    if open_common > 0 or lacks_partner { return position }
+    position += 1
   }
 
-  common_depth > 0 or depths.any((_, depth) => depth > 0)
-}
-
-// Whether a comma stands between a bracket and its own partner. That can be so when none seems to
-// be left open, as in "[a) almond, b) pecan]".
-pub fn enclose_comma(list: Str) -> Bool {
-  if not list.has(',') { return false }
-
-  // For each bracket that's open, this has the number of commas before it.
-  var open = Map<Char, List<Int>>(), commas = 0
-  for character in list.chars {
-    if character == ',' { commas += 1 }
-    bracket = bracket_of(character) else continue
-    edit starts = open.get_or_insert(bracket.pair, [])
-    if bracket.is_opening {
-      starts.push(commas)
-    } else if starts.pop() is some(start) and start < commas {
-      return true
-    }
-  }
-
-  false
+  if spans_comma { position } else { none }
 }
 
 fn is_accent(character: Char) -> Bool { unicode.category(character) is :nonspacing_mark }

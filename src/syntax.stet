@@ -109,8 +109,6 @@ pub spec fn is_allergen(allergen: [u8]) -> Bool {
     and allergen.utf8() is some(text)
     and key_of(text).size > 0
     and key_of(text) != "none"
-    and allergen_text.leaves_one_open(text) returns _
-    and not allergen_text.leaves_one_open(text)
     and allergen_text.begins_with_qualifier(spelling.key(text)) returns _
     and not allergen_text.begins_with_qualifier(spelling.key(text))
 }
@@ -120,8 +118,8 @@ pub spec fn is_allergen_list(list: [u8]) -> Bool {
     and list.utf8() is some(text)
     and allergen_text.has_comma_between_digits(text) returns _
     and not allergen_text.has_comma_between_digits(text)
-    and allergen_text.enclose_comma(text) returns _
-    and not allergen_text.enclose_comma(text)
+    and allergen_text.find_bracket_mistake(text) returns _
+    and allergen_text.find_bracket_mistake(text) is none
     and every allergen in allergens_in(list) { is_allergen(allergen) }
 }
 

@@ -36,21 +36,14 @@ fn compile(options: Options, cutoff: Percent, target: Target?) -> Text {
 
   claim if succeeds {
     any read_sheets(files) returned definitions {
-      files == options.sheets
-        and if target is some(wanted) {
-          result == batch_text(definitions, options.blend, wanted)
-        } else {
-          result == label_text(definitions, options.blend, cutoff)
-        }
+      files == options.sheets and result == text_for(definitions, options.blend, cutoff, target)
     }
   }
 
   // It gives up only if one of its steps does.
-  claim fails == (read_sheets failed _ or label_text failed _ or batch_text failed _)
+  claim fails == (read_sheets failed _ or text_for failed _)
 
-  definitions = read_sheets(options.sheets)
-  if target is some(wanted) { return batch_text(definitions, options.blend, wanted) }
-  label_text(definitions, options.blend, cutoff)
+  text_for(read_sheets(options.sheets), options.blend, cutoff, target)
 }
 
 // Returns the definitions from all the sheets, in order.
@@ -86,20 +79,30 @@ fn read_sheets(files: [cli.File]) -> List<Definition> {
   definitions
 }
 
-fn label_text(definitions: [Definition], blend: Str, cutoff: Percent) -> Text {
-  // The text is the label of the blend and the cutoff that were asked for, and each step's
-  // error is passed on as it is.
+// Returns a batch sheet if there's a target, and otherwise a label.
+fn text_for(definitions: [Definition], blend: Str, cutoff: Percent, target: Target?) -> Text {
+  // The text is for the blend, and the weight or the cutoff, that were asked for. Each step's error
+  // is passed on as it is.
   claim if book.link(definitions) fails problem { fails Problem(passed) and passed == problem }
-  claim if book.link(definitions) returns linked {
-    if linked.find(blend) is some(root) {
+  claim if book.link(definitions) returns linked and linked.find(blend) is none {
+    fails UnknownBlend
+  }
+
+  claim if book.link(definitions) returns linked and linked.find(blend) is some(root) {
+    if target is some(wanted) {
+      (if batch.make(linked, root, wanted) fails problem {
+        fails Problem(passed) and passed == problem
+      })
+        and if batch.make(linked, root, wanted) returns made {
+          succeeds and layout.shows_batch(result, made)
+        }
+    } else {
       (if label.make(linked, root, cutoff) fails problem {
         fails Problem(passed) and passed == problem
       })
         and if label.make(linked, root, cutoff) returns made {
           succeeds and layout.shows(result, made, numbers.percent_text(cutoff))
         }
-    } else {
-      fails UnknownBlend
     }
   }
 
@@ -115,39 +118,8 @@ fn label_text(definitions: [Definition], blend: Str, cutoff: Percent) -> Text {
   linked = book.link(definitions)
   root = linked.find(blend) else fail UnknownBlend {}
   proof allergens_are_found(linked, definitions, blend, root)
+  if target is some(wanted) { return layout.render_batch(batch.make(linked, root, wanted)) }
   layout.render(label.make(linked, root, cutoff))
-}
-
-fn batch_text(definitions: [Definition], blend: Str, target: Target) -> Text {
-  // The text is the batch sheet of the blend and the weight that were asked for, and each step's
-  // error is passed on as it is.
-  claim if book.link(definitions) fails problem { fails Problem(passed) and passed == problem }
-  claim if book.link(definitions) returns linked {
-    if linked.find(blend) is some(root) {
-      (if batch.make(linked, root, target) fails problem {
-        fails Problem(passed) and passed == problem
-      })
-        and if batch.make(linked, root, target) returns made {
-          succeeds and layout.shows_batch(result, made)
-        }
-    } else {
-      fails UnknownBlend
-    }
-  }
-
-  // However the sheets' names lead from the blend to an ingredient, its allergens are printed.
-  claim if succeeds {
-    every way: List<u32> {
-      every allergen in naming.allergens_reached(definitions, blend, way) {
-        layout.declares(result, allergen)
-      }
-    }
-  }
-
-  linked = book.link(definitions)
-  root = linked.find(blend) else fail UnknownBlend {}
-  proof allergens_are_found(linked, definitions, blend, root)
-  layout.render_batch(batch.make(linked, root, target))
 }
 
 fn report(exit_code: u8, message: Str) -> u8 {

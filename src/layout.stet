@@ -6,24 +6,34 @@ import ./batch { Batch, Row }
 import ./label { Entry, Label, Tenths }
 import ./numbers
 
+// One line of the two columns. What's `after` the amount isn't lined up.
+data Cells { name: Str, amount: Text, after: Str }
+
+// The same for claims, whose texts have no size limit.
+spec data ShownRow { name: [u8], amount: [u8], after: [u8] }
+
+// One line for each of the first `count` rows, with `gaps` spaces before its amount.
+spec fn lines_for(rows: [ShownRow], gaps: [Size], count: Int) -> [u8] {
+  if not 0 < count <= min(rows.size, gaps.size) { return [] }
+  row = rows[count - 1]
+  line = "  " + row.name + repeated_byte(' ', gaps[count - 1]) + row.amount + row.after + "\n"
+  lines_for(rows, gaps, count - 1) + line
+}
+
+spec fn are_columns_of(text: [u8], rows: [ShownRow]) -> Bool {
+  any gaps: List<Size> {
+    gaps.size == rows.size
+      and (every gap in gaps { gap >= 2 })
+      and text == lines_for(rows, gaps, rows.size)
+  }
+}
+
 spec fn percentage(share: Int) -> [u8] {
   if share == 0 { "<0.1%" } else { fixed_point_text(share, 1) + "%" }
 }
 
-// One row for each of the first `count` entries, with `gaps` spaces before its percentage.
-spec fn rows(entries: [Entry], gaps: [Size], count: Int) -> [u8] {
-  if not 0 < count <= min(entries.size, gaps.size) { return [] }
-  entry = entries[count - 1]
-  row = "  " + entry.name + repeated_byte(' ', gaps[count - 1]) + percentage(entry.share) + "\n"
-  rows(entries, gaps, count - 1) + row
-}
-
-spec fn are_rows_of(text: [u8], entries: [Entry]) -> Bool {
-  any gaps: List<Size> {
-    gaps.size == entries.size
-      and (every gap in gaps { gap >= 2 })
-      and text == rows(entries, gaps, entries.size)
-  }
+spec fn shown_entry(entry: Entry) -> ShownRow {
+  ShownRow { name: entry.name, amount: percentage(entry.share), after: "" }
 }
 
 spec fn before_rows(label: Label) -> [u8] { label.title + "\n\nIngredients, by dried weight:\n" }
@@ -47,27 +57,14 @@ spec fn ending(allergens: [Text]) -> [u8] {
 // gaps are left open. `cutoff` is the label's cutoff, written out.
 pub spec fn shows(text: [u8], label: Label, cutoff: [u8]) -> Bool {
   any middle: Text {
-    are_rows_of(middle, label.entries)
+    are_columns_of(middle, label.entries.map(entry => shown_entry(entry)))
       and text == before_rows(label) + middle + after_rows(label, cutoff)
   }
 }
 
-// The first `count` rows of a batch sheet, with `gaps` spaces before their weights.
-spec fn weighings(all: [Row], gaps: [Size], count: Int) -> [u8] {
-  if not 0 < count <= min(all.size, gaps.size) { return [] }
-  row = all[count - 1]
-  grams = fixed_point_text(row.hundredths.value(), 2)
-  end: [u8] = if row.is_dried { " g dried\n" } else { " g\n" }
-  weighings(all, gaps, count - 1)
-    + ("  " + row.name + repeated_byte(' ', gaps[count - 1]) + grams + end)
-}
-
-spec fn are_weighings_of(text: [u8], all: [Row]) -> Bool {
-  any gaps: List<Size> {
-    gaps.size == all.size
-      and (every gap in gaps { gap >= 2 })
-      and text == weighings(all, gaps, all.size)
-  }
+spec fn shown_weighing(row: Row) -> ShownRow {
+  after: [u8] = if row.is_dried { " g dried" } else { " g" }
+  ShownRow { name: row.name, amount: fixed_point_text(row.hundredths.value(), 2), after }
 }
 
 spec fn before_weighings(sheet: Batch) -> [u8] {
@@ -83,7 +80,7 @@ spec fn before_weighings(sheet: Batch) -> [u8] {
 // the gaps are left open.
 pub spec fn shows_batch(text: [u8], sheet: Batch) -> Bool {
   any middle: Text {
-    are_weighings_of(middle, sheet.rows)
+    are_columns_of(middle, sheet.rows.map(row => shown_weighing(row)))
       and text == before_weighings(sheet) + middle + ending(sheet.allergens)
   }
 }
@@ -97,10 +94,6 @@ pub spec fn declares(text: [u8], allergen: Text) -> Bool {
 
 pub fn render(label: Label) -> Text {
   claim shows(result, label, numbers.percent_text(label.cutoff))
-
-  // The text ends with all the allergens.
-  claim label.allergens.is_empty()
-    or result.ends_with("\nAllergens: {label.allergens.join(", ")}\n")
   claim every allergen: Text {
     if allergen_text.covers(label.allergens, allergen) { declares(result, allergen) }
   }
@@ -117,22 +110,13 @@ fn ingredient_lines(label: Label) -> Text {
   text
 }
 
-// This doesn't use `unicode.format_table`, since a proof can't tell what that prints.
 fn entry_rows(entries: [Entry]) -> Text {
-  claim are_rows_of(result, entries)
+  claim are_columns_of(result, entries.map(entry => shown_entry(entry)))
 
-  gaps = gaps_to_align(
-    entries.map(entry => unicode.display_width(entry.name)),
-    entries.map(entry => share_text(entry.share).size),
-  )
-  var text = ""
-  for at, entry in entries {
-    invariant text == rows(entries, gaps, at)
-
-    text.add("  {entry.name}{" ".repeat(gaps[at])}{share_text(entry.share)}\n")
-  }
-
-  text
+  cells =
+    entries.map(entry => Cells { name: entry.name, amount: share_text(entry.share), after: "" })
+  prove shown_cells(cells) == entries.map(entry => shown_entry(entry))
+  two_columns(cells)
 }
 
 pub fn render_batch(sheet: Batch) -> Text {
@@ -145,18 +129,35 @@ pub fn render_batch(sheet: Batch) -> Text {
   "{sheet.title}\n\n{heading}\n{batch_rows(sheet.rows)}\n{allergen_line(sheet.allergens)}"
 }
 
-fn batch_rows(all: [Row]) -> Text {
-  claim are_weighings_of(result, all)
+fn batch_rows(rows: [Row]) -> Text {
+  claim are_columns_of(result, rows.map(row => shown_weighing(row)))
 
-  grams = all.map(row => grams_text(row.hundredths))
-  gaps =
-    gaps_to_align(all.map(row => unicode.display_width(row.name)), grams.map(text => text.size))
+  cells = rows.map(row => {
+    after = if row.is_dried { " g dried" } else { " g" }
+    Cells { name: row.name, amount: grams_text(row.hundredths), after }
+  })
+
+  prove shown_cells(cells) == rows.map(row => shown_weighing(row))
+  two_columns(cells)
+}
+
+spec fn shown_cells(rows: [Cells]) -> [ShownRow] {
+  rows.map(row => ShownRow { name: row.name, amount: row.amount, after: row.after })
+}
+
+// This doesn't use `unicode.format_table`, since a proof can't tell what that prints.
+fn two_columns(rows: [Cells]) -> Text {
+  claim are_columns_of(result, shown_cells(rows))
+
+  gaps = gaps_to_align(
+    rows.map(row => unicode.display_width(row.name)),
+    rows.map(row => row.amount.size),
+  )
   var text = ""
-  for at, row in all {
-    invariant text == weighings(all, gaps, at)
+  for at, row in rows {
+    invariant text == lines_for(shown_cells(rows), gaps, at)
 
-    end = if row.is_dried { " g dried\n" } else { " g\n" }
-    text.add("  {row.name}{" ".repeat(gaps[at])}{grams[at]}{end}")
+    text.add("  {row.name}{" ".repeat(gaps[at])}{row.amount}{row.after}\n")
   }
 
   text

@@ -8,7 +8,7 @@ import ./nesting
 import ./numbers { Percent, hundred_percent }
 import ./sheet { Problem }
 import ./spelling
-import ./weights { dried_weight }
+import ./weights { finished_weight }
 
 // A share of the finished blend, in tenths of a percent.
 pub type Tenths = Int where 0 <= it <= 1000
@@ -31,15 +31,15 @@ spec fn name_for(book: Book, item: Int) -> Str {
   if found.contents is :ingredient(raw) and raw.label is some(name) { name } else { found.name }
 }
 
-// The dried weight of all that goes by a name on the label.
+// The finished weight of all that goes by a name on the label.
 spec fn weight_named(book: Book, root: Int, name: Str) -> Int {
   range_list(0, book.items.size).sum(item => {
-    if is_same_name(name_for(book, item), name) { dried_weight(book, root, item) } else { 0 }
+    if is_same_name(name_for(book, item), name) { finished_weight(book, root, item) } else { 0 }
   })
 }
 
-spec fn finished_weight(book: Book, root: Int) -> Int {
-  range_list(0, book.items.size).sum(item => dried_weight(book, root, item))
+spec fn finished_total(book: Book, root: Int) -> Int {
+  range_list(0, book.items.size).sum(item => finished_weight(book, root, item))
 }
 
 spec fn reaches_cutoff(weight: Int, total: Int, cutoff: Int) -> Bool {
@@ -52,18 +52,18 @@ spec fn is_nearest_tenth(share: Int, weight: Int, total: Int) -> Bool {
 
 pub fn make(book: Book, root: Size, cutoff: Percent) -> Label {
   require root < book.items.size
-  spec finished = finished_weight(book, root)
-  claim fails == (finished == 0)
+  spec whole = finished_total(book, root)
+  claim fails == (whole == 0)
   claim if fails problem { problem.place == book.items[root].place }
   claim if succeeds {
     result.title == name_for(book, root) and result.cutoff == cutoff
   }
 
-  // The label owns up to the cutoff just if that left off something with a dried weight.
+  // The label owns up to the cutoff just if that left off something with a finished weight.
   claim if succeeds {
     result.is_shortened == any item in 0..book.items.size {
-      dried_weight(book, root, item) > 0
-        and not reaches_cutoff(weight_named(book, root, name_for(book, item)), finished, cutoff)
+      finished_weight(book, root, item) > 0
+        and not reaches_cutoff(weight_named(book, root, name_for(book, item)), whole, cutoff)
     }
   }
 
@@ -76,7 +76,7 @@ pub fn make(book: Book, root: Size, cutoff: Percent) -> Label {
     every item in 0..book.items.size {
       name = name_for(book, item)
       result.entries.count(entry => is_same_name(entry.name, name))
-        == if reaches_cutoff(weight_named(book, root, name), finished, cutoff) { 1 } else { 0 }
+        == if reaches_cutoff(weight_named(book, root, name), whole, cutoff) { 1 } else { 0 }
     }
   }
 
@@ -85,7 +85,7 @@ pub fn make(book: Book, root: Size, cutoff: Percent) -> Label {
     every entry in result.entries {
       entry.item < book.items.size
         and entry.name == name_for(book, entry.item)
-        and is_nearest_tenth(entry.share, weight_named(book, root, entry.name), finished)
+        and is_nearest_tenth(entry.share, weight_named(book, root, entry.name), whole)
     }
   }
 
@@ -113,30 +113,30 @@ pub fn make(book: Book, root: Size, cutoff: Percent) -> Label {
   }
 
   blend = book.items[root]
-  dried = weights.dried_weights(book, root)
-  total = weights.add_up(dried)
-  prove total.value() == finished
+  finished = weights.finished_weights(book, root)
+  total = weights.add_up(finished)
+  prove total.value() == whole
   if total.is_zero() { fail nothing_left(blend, blend.place) }
 
-  spec unmerged = dried
-  merged = merge_by_name(book, dried)
+  spec unmerged = finished
+  merged = merge_by_name(book, finished)
   proof names_are_held(book, root, unmerged, merged)
   listed = listed_items(book, merged, total, cutoff)
   entries = to_entries(book, listed, merged, total)
   prove every item in 0..book.items.size {
     name = name_for(book, item)
     entries.count(entry => is_same_name(entry.name, name))
-      == if reaches_cutoff(weight_named(book, root, name), finished, cutoff) { 1 } else { 0 }
+      == if reaches_cutoff(weight_named(book, root, name), whole, cutoff) { 1 } else { 0 }
   } by {
-    is_listed_once(book, root, unmerged, merged, entries, finished, cutoff, name_for(book, item))
+    is_listed_once(book, root, unmerged, merged, entries, whole, cutoff, name_for(book, item))
   }
 
   is_shortened = listed.size < merged.count(weight => not weight.is_zero())
   prove is_shortened == any weight in merged {
-    weight.value() > 0 and not reaches_cutoff(weight.value(), finished, cutoff)
+    weight.value() > 0 and not reaches_cutoff(weight.value(), whole, cutoff)
   }
 
-  proof is_cut_short(book, root, merged, finished, cutoff)
+  proof is_cut_short(book, root, merged, whole, cutoff)
   Label {
     title: label_name(blend),
     entries,
@@ -153,18 +153,18 @@ fn label_name(item: Item) -> Str {
 
 // Of the items that have some weight and go by the same name, the first on the sheets gets the
 // weight of them all, and the others get none.
-fn merge_by_name(book: Book, take dried: List<Nat>) -> List<Nat> {
-  require dried.size == book.items.size
-  spec given = old dried
+fn merge_by_name(book: Book, take finished: List<Nat>) -> List<Nat> {
+  require finished.size == book.items.size
+  spec given = old finished
   claim is_merged(book, given, result, given.size)
 
   // No two items have the same name of their own, so it takes a label name to make a pair.
   if not book.items.any(item => item.contents is :ingredient(raw) and raw.label is not none) {
     proof already_merged(book, given, given.size)
-    return dried
+    return finished
   }
 
-  var merged = dried, holders = Map<Text, Size>()
+  var merged = finished, holders = Map<Text, Size>()
   for at, item in book.items {
     invariant is_merged(book, given, merged, at)
     invariant are_holders(book, holders, merged, at)
@@ -197,7 +197,7 @@ fn merge_by_name(book: Book, take dried: List<Nat>) -> List<Nat> {
   merged
 }
 
-fn to_entries(book: Book, listed: [Size], dried: [Nat], total: Nat) -> List<Entry> {
+fn to_entries(book: Book, listed: [Size], finished: [Nat], total: Nat) -> List<Entry> {
   claim result.size == listed.size
   claim every item: Int {
     result.count(entry => entry.item == item) == listed.count(at => at == item)
@@ -206,9 +206,9 @@ fn to_entries(book: Book, listed: [Size], dried: [Nat], total: Nat) -> List<Entr
   claim every n, entry in result {
     entry.item == listed[n]
       and entry.item < book.items.size
-      and entry.item < dried.size
+      and entry.item < finished.size
       and entry.name == name_for(book, entry.item)
-      and is_nearest_tenth(entry.share, dried[entry.item].value(), total.value())
+      and is_nearest_tenth(entry.share, finished[entry.item].value(), total.value())
   }
 
   var entries = List<Entry>()
@@ -219,43 +219,47 @@ fn to_entries(book: Book, listed: [Size], dried: [Nat], total: Nat) -> List<Entr
     }
 
     name = label_name(book.items[at])
-    entries.push(Entry { item: at, name, share: share(dried[at], total) })
+    entries.push(Entry { item: at, name, share: share(finished[at], total) })
   }
 
   entries
 }
 
 // Returns the positions of the items to list, heaviest first. Equal weights go by name.
-fn listed_items(book: Book, dried: [Nat], total: Nat, cutoff: Percent) -> List<Size> {
-  require dried.size == book.items.size
+fn listed_items(book: Book, finished: [Nat], total: Nat, cutoff: Percent) -> List<Size> {
+  require finished.size == book.items.size
   claim every at in result {
-    at < dried.size and reaches_cutoff(dried[at].value(), total.value(), cutoff)
+    at < finished.size and reaches_cutoff(finished[at].value(), total.value(), cutoff)
   }
 
-  claim every item, weight in dried {
+  claim every item, weight in finished {
     result.count(at => at == item)
       == if reaches_cutoff(weight.value(), total.value(), cutoff) { 1 } else { 0 }
   }
 
-  claim every at in 1..result.size { dried[result[at - 1]].value() >= dried[result[at]].value() }
-  claim result.size == dried.count(weight => reaches_cutoff(weight.value(), total.value(), cutoff))
   claim every at in 1..result.size {
-    if dried[result[at - 1]].value() == dried[result[at]].value() {
+    finished[result[at - 1]].value() >= finished[result[at]].value()
+  }
+
+  claim result.size
+    == finished.count(weight => reaches_cutoff(weight.value(), total.value(), cutoff))
+  claim every at in 1..result.size {
+    if finished[result[at - 1]].value() == finished[result[at]].value() {
       key_of(name_for(book, result[at - 1])) <= key_of(name_for(book, result[at]))
     }
   }
 
   var listed = List<Size>()
-  for at, weight in dried {
+  for at, weight in finished {
     invariant every n in listed {
-      n < at and reaches_cutoff(dried[n].value(), total.value(), cutoff)
+      n < at and reaches_cutoff(finished[n].value(), total.value(), cutoff)
     }
 
     if is_listed(weight, total, cutoff) { listed.push(at) }
   }
 
   listed.sort_by(at => spelling.key(label_name(book.items[at])))
-  listed.sort_with((a, b) => dried[a].compare(dried[b]) > 0)
+  listed.sort_with((a, b) => finished[a].compare(finished[b]) > 0)
   listed
 }
 

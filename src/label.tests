@@ -20,7 +20,7 @@ fn Label.summary(self) -> Text {
   @entries.map(entry => "{entry.name} {entry.share}").join(", ")
 }
 
-test "the order and the shares come from dried weights" {
+test "the order and the shares come from finished weights" {
   expect label_of("100 g apple\n60 g Tea").summary() == "Tea 750, apple 250"
 }
 
@@ -100,7 +100,7 @@ test "a label name may be a blend's name" {
     == "Tea 750, Mix 250"
 }
 
-test "a shared row is spelled as the first on the sheets that has some dried weight in it" {
+test "a shared row is spelled as the first on the sheets that has some finished weight in it" {
   lines = each("1 g Lot 1\n9 g Lot 3", "9 g Lot 3\n1 g Lot 1")
   expect label_of("{lines}\n{lots}").summary() == "Black tea 1000"
   expect label_of("1 g Lot 3\n1 g Dew\ningredient Dew\nlabel Black Tea\nloss 100%\n{lots}")

@@ -195,14 +195,14 @@ pub fn Job.arguments(self) -> Text {
   "'MIX {@top()}' {sheet_names.join(" ")} --cutoff {decimal_text(@cutoff_millionths())}%"
 }
 
-// Returns the dried weight of each ingredient in one gram of a blend, as its lines are written.
-fn Job.dried_from(self, number: Int) -> List<Fraction> {
+// Returns the finished weight of each ingredient in one gram of a blend, as its lines are written.
+fn Job.finished_from(self, number: Int) -> List<Fraction> {
   lines = @recipes[number].lines
   total = lines.sum(line => line.weight())
   var sums = List.filled(Raw.all.size, fraction(0, 1))
   for line in lines {
     weights = if line.blend(number) is some(inner) {
-      @dried_from(inner)
+      @finished_from(inner)
     } else {
       kept = fraction(100 * million - @loss(line.raw), 100 * million)
       Raw.all.map(raw => if raw == line.raw { kept } else { fraction(0, 1) })
@@ -220,19 +220,19 @@ fn Job.dried_from(self, number: Int) -> List<Fraction> {
 // Returns the share of each name that's left after drying, heaviest first and then by name. Each is
 // spelled as it first is on the sheets.
 fn Job.shares(self) -> List<(Text, Fraction)> {
-  weights = @dried_from(@top())
+  weights = @finished_from(@top())
   left = Raw.all.filter(raw => not weights[Int(raw)].top.is_zero())
-  var dried = List<(Text, Fraction)>()
+  var finished = List<(Text, Fraction)>()
   for raw in left.sorted_by(raw => @stock[Int(raw)].sheet) {
     alike = left.filter(other => @name(other).equals_no_case_ascii(@name(raw)))
-    if not dried.any(pair => pair.0.equals_no_case_ascii(@name(raw))) {
-      dried.push((@name(raw), sum_of(alike.map(other => weights[Int(other)]))))
+    if not finished.any(pair => pair.0.equals_no_case_ascii(@name(raw))) {
+      finished.push((@name(raw), sum_of(alike.map(other => weights[Int(other)]))))
     }
   }
 
-  dried.sort_by(pair => pair.0.lower_ascii())
-  dried.sort_with((a, b) => b.1.is_below(a.1))
-  dried.map(((name, weight)) => (name, weight.over(sum_of(weights))))
+  finished.sort_by(pair => pair.0.lower_ascii())
+  finished.sort_with((a, b) => b.1.is_below(a.1))
+  finished.map(((name, weight)) => (name, weight.over(sum_of(weights))))
 }
 
 fn Job.share_rounded_down(self, raw: Raw) -> Int {
@@ -335,7 +335,7 @@ fn Weighing.grams_rounded_up(self) -> Text {
 pub fn Job.batch_sheet(self, order: Order) -> Text {
   wanted = fraction(order.amount.number(order.unit) * order.unit.milligrams, 1)
   var rows = List<Weighing>()
-  @weigh(edit rows, @top(), wanted.over(sum_of(@dried_from(@top()))))
+  @weigh(edit rows, @top(), wanted.over(sum_of(@finished_from(@top()))))
   rows.sort_with((a, b) => a.comes_before(b))
 
   name_width = rows.map(row => row.name.size).max() else 0

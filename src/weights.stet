@@ -1,4 +1,5 @@
-// Expands a blend into what has to be weighed out for it, and dries that.
+// Expands a blend into what has to be weighed out for it, and dries that. "Plain" and "dried" say
+// how a line was weighed, and a finished weight is what's left of both kinds after drying.
 //
 // Nothing is rounded. The weights are those of an imaginary batch that's large enough to split into
 // whole numbers all the way down, so they only have meaning in proportion to each other.
@@ -15,7 +16,7 @@ import ./numbers { hundred_percent }
 pub data Weights { plain: List<Nat>, dried: List<Nat> }
 
 // What an item weighs in the finished blend: its plain weight less its loss, and all its dried one.
-pub spec fn dried_weight(book: Book, root: Int, item: Int) -> Int {
+pub spec fn finished_weight(book: Book, root: Int, item: Int) -> Int {
   if not is_ingredient(book, item) { return 0 }
   plain = jars.opened_weight(book, root, item, false)
   once_dry(book, item, plain, jars.opened_weight(book, root, item, true))
@@ -103,15 +104,15 @@ pub spec fn Weights.total(self) -> Int {
   @plain.sum(weight => weight.value()) + @dried.sum(weight => weight.value())
 }
 
-// Returns the dried weight of each item of the book in a batch of `root`. It's 0 for a blend, and
-// for an ingredient that isn't used.
-pub fn dried_weights(book: Book, root: Size) -> List<Nat> {
+// Returns the finished weight of each item of the book in a batch of `root`. It's 0 for a blend,
+// and for an ingredient that isn't used.
+pub fn finished_weights(book: Book, root: Size) -> List<Nat> {
   require root < book.items.size
   claim result.size == book.items.size
-  claim every at, weight in result { weight.value() == dried_weight(book, root, at) }
+  claim every at, weight in result { weight.value() == finished_weight(book, root, at) }
   claim every at, weight in result { is_in(book, at, root) or weight.value() == 0 }
 
-  // Opening the jars loses no dried weight and adds none, to rounding or otherwise.
+  // Opening the jars loses no finished weight and adds none, to rounding or otherwise.
   spec batches = jars.batches_for(book, root)
   claim batches > 0 and result.sum(weight => weight.value()) == batches * dried_batch(book, root)
 

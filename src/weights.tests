@@ -1,10 +1,10 @@
 import ./helpers { book_with_top }
 import ./model { Job }
 
-// Returns the dried weights in the blend Top in lowest terms, as in "A=2 B=1".
+// Returns the finished weights in the blend Top in lowest terms, as in "A=2 B=1".
 fn proportions(text: Str) -> Text {
   (book, top) = book_with_top(text)
-  weights = dried_weights(book, top)
+  weights = finished_weights(book, top)
   var common = Nat.zero(), found = List<Text>()
   for weight in weights { common = common.gcd(weight) }
   for at, weight in weights {
@@ -49,7 +49,7 @@ test "a dried line keeps all its weight, at any depth" {
     == "A=1 Wet=1"
 }
 
-test "a dried blend is divided by its dried weights" {
+test "a dried blend is divided by its finished weights" {
   expect proportions("{pantry}blend Top\n1 g A\ndried 3 g X\nblend X\n5 g B\n5 g Wet")
     == "A=1 B=2 Wet=1"
 }

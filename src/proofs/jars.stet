@@ -165,7 +165,7 @@ proof fn unused(book: Book, root: Int, batches: Int, opens: Bool, at: Int) {
 pub proof fn unused_weigh_nothing(book: Book, root: Int) {
   require 0 <= root < book.items.size, batches_for(book, root) >= 0
   claim every at in 0..book.items.size {
-    if not is_in(book, at, root) { weights.dried_weight(book, root, at) == 0 }
+    if not is_in(book, at, root) { weights.finished_weight(book, root, at) == 0 }
   } by {
     unused(book, root, batches_for(book, root), true, at)
   }
@@ -601,14 +601,15 @@ proof fn dries_exactly(book: Book, root: Int, batches: Int, opens: Bool) {
   first_worth(book, root, batches, opens, count)
 }
 
-// The ingredients' dried weights add up to what's left of the blend's own lines. So each loss comes
-// off once, and a dried line keeps all its weight at any depth, since `left_of` counts it in full.
+// The ingredients' finished weights add up to what's left of the blend's own lines. So each loss
+// comes off once, and a dried line keeps all its weight at any depth, since `left_of` counts it in
+// full.
 pub proof fn label_dries_exactly(book: Book, root: Int) {
   spec (count, batches) = (book.items.size, batches_for(book, root))
 
   require 0 <= root < count, batches > 0
 
-  claim range_list(0, count).sum(item => weights.dried_weight(book, root, item))
+  claim range_list(0, count).sum(item => weights.finished_weight(book, root, item))
     == batches * left_of(book, root, sample_for(book, root))
 
   prove every at in 0..count {
@@ -619,7 +620,7 @@ pub proof fn label_dries_exactly(book: Book, root: Int) {
 
   dries_exactly(book, root, batches, true)
   prove every at in 0..count {
-    weights.dried_weight(book, root, at) == kept_of(book, root, batches, true, at)
+    weights.finished_weight(book, root, at) == kept_of(book, root, batches, true, at)
   }
 }
 

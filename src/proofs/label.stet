@@ -13,19 +13,19 @@ spec fn sum_named(book: Book, all: [Nat], key: [u8], end: Int) -> Int {
 }
 
 // Whether the first `end` weights have been merged, and the rest left alone.
-spec fn is_merged(book: Book, dried: [Nat], merged: [Nat], end: Int) -> Bool {
-  dried.size == book.items.size
-    and merged.size == dried.size
-    and 0 <= end <= dried.size
-    and (every n in end..dried.size { merged[n].value() == dried[n].value() })
+spec fn is_merged(book: Book, finished: [Nat], merged: [Nat], end: Int) -> Bool {
+  finished.size == book.items.size
+    and merged.size == finished.size
+    and 0 <= end <= finished.size
+    and (every n in end..finished.size { merged[n].value() == finished[n].value() })
     and (every holder in 0..end {
       if merged[holder].value() > 0 {
-        dried[holder].value() > 0
-          and merged[holder].value() == sum_named(book, dried, key_for(book, holder), end)
+        finished[holder].value() > 0
+          and merged[holder].value() == sum_named(book, finished, key_for(book, holder), end)
       }
     })
     and (every n in 0..end {
-      if dried[n].value() > 0 {
+      if finished[n].value() > 0 {
         any holder in 0..end {
           merged[holder].value() > 0 and key_for(book, holder) == key_for(book, n)
         }
@@ -63,28 +63,28 @@ proof fn nothing_named(book: Book, all: [Nat], key: [u8], end: Int) {
 }
 
 // An item that has no weight, or is the first to go by its name, changes nothing.
-proof fn passes_over(book: Book, dried: [Nat], merged: [Nat], at: Int) {
-  require is_merged(book, dried, merged, at), at < dried.size
+proof fn passes_over(book: Book, finished: [Nat], merged: [Nat], at: Int) {
+  require is_merged(book, finished, merged, at), at < finished.size
   require merged[at].value() == 0 or every n in 0..at {
     merged[n].value() == 0 or key_for(book, n) != key_for(book, at)
   }
 
-  claim is_merged(book, dried, merged, at + 1)
+  claim is_merged(book, finished, merged, at + 1)
 
-  nothing_named(book, dried, key_for(book, at), at)
+  nothing_named(book, finished, key_for(book, at), at)
 }
 
 // An item's weight is added to that of an earlier one with its name, and `first` gets the sum.
 proof fn joins(
   book: Book,
-  dried: [Nat],
+  finished: [Nat],
   before: [Nat],
   after: [Nat],
   holder: Int,
   at: Int,
   first: Int,
 ) {
-  require is_merged(book, dried, before, at), 0 <= holder < at < dried.size
+  require is_merged(book, finished, before, at), 0 <= holder < at < finished.size
   require before[holder].value() > 0, before[at].value() > 0, first == holder or first == at
   require key_for(book, holder) == key_for(book, at), after.size == before.size
   require after[first].value() == before[holder].value() + before[at].value()
@@ -92,32 +92,32 @@ proof fn joins(
     n == first or after[n].value() == if n == holder or n == at { 0 } else { before[n].value() }
   }
 
-  claim is_merged(book, dried, after, at + 1)
+  claim is_merged(book, finished, after, at + 1)
 }
 
-proof fn already_merged(book: Book, dried: [Nat], end: Int) {
-  require dried.size == book.items.size, 0 <= end <= dried.size
-  require every n in 0..dried.size { name_for(book, n) == book.items[n].name }
-  claim is_merged(book, dried, dried, end)
+proof fn already_merged(book: Book, finished: [Nat], end: Int) {
+  require finished.size == book.items.size, 0 <= end <= finished.size
+  require every n in 0..finished.size { name_for(book, n) == book.items[n].name }
+  claim is_merged(book, finished, finished, end)
   decreases end
 
   if end > 0 {
-    already_merged(book, dried, end - 1)
+    already_merged(book, finished, end - 1)
     prove has_no_name_twice(book.items)
-    passes_over(book, dried, dried, end - 1)
+    passes_over(book, finished, finished, end - 1)
   }
 }
 
-proof fn adds_up_by_name(book: Book, root: Int, dried: [Nat], name: Str, end: Int) {
-  require 0 <= end <= dried.size
-  require every at, weight in dried { weight.value() == dried_weight(book, root, at) }
-  claim sum_named(book, dried, key_of(name), end) == range_list(0, end).sum(item => {
-    if is_same_name(name_for(book, item), name) { dried_weight(book, root, item) } else { 0 }
+proof fn adds_up_by_name(book: Book, root: Int, finished: [Nat], name: Str, end: Int) {
+  require 0 <= end <= finished.size
+  require every at, weight in finished { weight.value() == finished_weight(book, root, at) }
+  claim sum_named(book, finished, key_of(name), end) == range_list(0, end).sum(item => {
+    if is_same_name(name_for(book, item), name) { finished_weight(book, root, item) } else { 0 }
   })
 
   decreases end
 
-  if end > 0 { adds_up_by_name(book, root, dried, name, end - 1) }
+  if end > 0 { adds_up_by_name(book, root, finished, name, end - 1) }
 }
 
 // Whether each name's weight is with just one of the items that go by it.
@@ -125,12 +125,12 @@ spec fn holds_names(book: Book, root: Int, merged: [Nat]) -> Bool {
   merged.size == book.items.size
     and (every holder, weight in merged {
       if weight.value() > 0 {
-        dried_weight(book, root, holder) > 0
+        finished_weight(book, root, holder) > 0
           and weight.value() == weight_named(book, root, name_for(book, holder))
       }
     })
     and every item in 0..merged.size {
-      if dried_weight(book, root, item) > 0 {
+      if finished_weight(book, root, item) > 0 {
         any weight in merged {
           weight.value() > 0 and weight.value() == weight_named(book, root, name_for(book, item))
         }
@@ -138,31 +138,31 @@ spec fn holds_names(book: Book, root: Int, merged: [Nat]) -> Bool {
     }
 }
 
-proof fn names_are_held(book: Book, root: Int, dried: [Nat], merged: [Nat]) {
-  require is_merged(book, dried, merged, dried.size)
-  require every at, weight in dried { weight.value() == dried_weight(book, root, at) }
+proof fn names_are_held(book: Book, root: Int, finished: [Nat], merged: [Nat]) {
+  require is_merged(book, finished, merged, finished.size)
+  require every at, weight in finished { weight.value() == finished_weight(book, root, at) }
   claim holds_names(book, root, merged)
 
-  prove every item in 0..dried.size {
-    sum_named(book, dried, key_for(book, item), dried.size)
+  prove every item in 0..finished.size {
+    sum_named(book, finished, key_for(book, item), finished.size)
       == weight_named(book, root, name_for(book, item))
   } by {
-    adds_up_by_name(book, root, dried, name_for(book, item), dried.size)
+    adds_up_by_name(book, root, finished, name_for(book, item), finished.size)
   }
 }
 
 proof fn is_listed_once(
   book: Book,
   root: Int,
-  dried: [Nat],
+  finished: [Nat],
   merged: [Nat],
   entries: [Entry],
   total: Int,
   cutoff: Int,
   name: Str,
 ) {
-  require is_merged(book, dried, merged, dried.size)
-  require every at, weight in dried { weight.value() == dried_weight(book, root, at) }
+  require is_merged(book, finished, merged, finished.size)
+  require every at, weight in finished { weight.value() == finished_weight(book, root, at) }
   require every entry in entries {
     entry.item < merged.size
       and merged[entry.item].value() > 0
@@ -177,7 +177,7 @@ proof fn is_listed_once(
   claim entries.count(entry => is_same_name(entry.name, name))
     == if reaches_cutoff(weight_named(book, root, name), total, cutoff) { 1 } else { 0 }
 
-  adds_up_by_name(book, root, dried, name, dried.size)
+  adds_up_by_name(book, root, finished, name, finished.size)
   if any holder in 0..merged.size {
     merged[holder].value() > 0 and key_for(book, holder) == key_of(name)
   } {
@@ -192,7 +192,7 @@ proof fn is_listed_once(
       }
     }
   } else {
-    nothing_named(book, dried, key_of(name), dried.size)
+    nothing_named(book, finished, key_of(name), finished.size)
   }
 }
 
@@ -203,7 +203,7 @@ proof fn is_cut_short(book: Book, root: Int, merged: [Nat], total: Int, cutoff: 
     weight.value() > 0 and not reaches_cutoff(weight.value(), total, cutoff)
   })
     == any item in 0..book.items.size {
-      dried_weight(book, root, item) > 0
+      finished_weight(book, root, item) > 0
         and not reaches_cutoff(weight_named(book, root, name_for(book, item)), total, cutoff)
     }
 }

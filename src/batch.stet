@@ -5,7 +5,7 @@ import ./naming { key_of }
 import ./nesting
 import ./numbers { Target, hundred_percent }
 import ./spelling
-import ./weights { Weights, dried_batch, once_dry, weighed_out }
+import ./weights { Weights, finished_base, once_dry, weighed_out }
 
 // `item` is a position in the book. The weight is in hundredths of a gram.
 pub data Row { item: Size, name: Text, is_dried: Bool, hundredths: Nat }
@@ -17,7 +17,7 @@ const nanograms_in_a_hundredth = 10_000_000
 // Something to weigh out, with its exact weight in proportion to the others.
 data Need { item: Size, is_dried: Bool, weight: Nat }
 
-// A row's exact weight in nanograms, times `dried_batch` so that it's whole.
+// A row's exact weight in nanograms, times `finished_base` so that it's whole.
 spec fn exact_weight(book: Book, root: Int, nanograms: Int, item: Int, is_dried: Bool) -> Int {
   weighed_out(book, root, item, is_dried) * nanograms * hundred_percent
 }
@@ -32,7 +32,7 @@ pub proof fn dries_to_target(book: Book, root: Int, nanograms: Int) {
       exact_weight(book, root, nanograms, item, false),
       exact_weight(book, root, nanograms, item, true),
     )
-  ) == nanograms * hundred_percent * dried_batch(book, root)
+  ) == nanograms * hundred_percent * finished_base(book, root)
 
   sum_scaled(
     items,
@@ -52,9 +52,9 @@ pub proof fn dries_to_target(book: Book, root: Int, nanograms: Int) {
   )
 }
 
-// Whether `hundredths` is the least that's no lighter than `weight / scale` nanograms.
-spec fn is_rounded_up(hundredths: Int, weight: Int, scale: Int) -> Bool {
-  (hundredths - 1) * (scale * 10_000_000) < weight <= hundredths * (scale * 10_000_000)
+// Whether `hundredths` is the least that's no lighter than `weight / divisor` nanograms.
+spec fn is_rounded_up(hundredths: Int, weight: Int, divisor: Int) -> Bool {
+  (hundredths - 1) * (divisor * 10_000_000) < weight <= hundredths * (divisor * 10_000_000)
 }
 
 // Whether the first of two equal weights comes first: by name, and then plain before dried.
@@ -65,7 +65,7 @@ spec fn wins_tie(name: Str, is_dried: Bool, next_name: Str, next_is_dried: Bool)
 
 pub fn make(book: Book, root: Size, target: Target) -> Batch {
   require root < book.items.size
-  claim fails == (dried_batch(book, root) == 0)
+  claim fails == (finished_base(book, root) == 0)
   claim if fails problem { problem.place == book.items[root].place }
   claim if succeeds {
     result.title == book.items[root].name and result.target == target
@@ -93,7 +93,7 @@ pub fn make(book: Book, root: Size, target: Target) -> Batch {
         and is_rounded_up(
           row.hundredths.value(),
           exact_weight(book, root, target.nanograms.value(), row.item, row.is_dried),
-          dried_batch(book, root),
+          finished_base(book, root),
         )
     }
   }
@@ -113,7 +113,7 @@ pub fn make(book: Book, root: Size, target: Target) -> Batch {
   weighed = weights.weigh_out(book, root)
   needs = in_order(book, needs_in(weighed))
   finished = weights.add_up(weights.after_drying(book, weighed))
-  prove finished.value() == dried_batch(book, root)
+  prove finished.value() == finished_base(book, root)
   prove every need in needs {
     need.item < book.items.size
       and need.weight.value() == weighed_out(book, root, need.item, need.is_dried)

@@ -7,14 +7,14 @@ import ./book { Book, Part }
 import ./divisors { divides }
 import ./nesting { is_in }
 import ./numbers { hundred_percent }
-import ./weights { Weights, batch_for, called_for, demand, is_ingredient, total_of, weighed_out }
+import ./weights { Weights, base_for, called_for, demand, is_ingredient, total_of, weighed_out }
 
 // How much of an item there is, plain or dried, in all that's weighed out and all that's in the
 // jars.
 pub spec fn opened_weight(book: Book, root: Int, item: Int, is_dried: Bool) -> Int {
-  batches = batches_for(book, root)
-  batches * weighed_out(book, root, item, is_dried)
-    + from_jars(book, root, batches, item, is_dried, item + 1)
+  scale = scale_for(book, root)
+  scale * weighed_out(book, root, item, is_dried)
+    + from_jars(book, root, scale, item, is_dried, item + 1)
 }
 
 // The sum of what each blend from `start` on calls for of an item, because that blend is a jar or
@@ -22,22 +22,22 @@ pub spec fn opened_weight(book: Book, root: Int, item: Int, is_dried: Bool) -> I
 pub spec fn from_jars(
   book: Book,
   root: Int,
-  batches: Int,
+  scale: Int,
   item: Int,
   is_dried: Bool,
   start: Int,
 ) -> Int {
-  claim batches < 0 or result >= 0
+  claim scale < 0 or result >= 0
   decreases book.items.size - start
 
   if not 0 <= start < book.items.size { return 0 }
 
-  dried = batches * weighed_out(book, root, start, true)
-    + from_jars(book, root, batches, start, true, start + 1)
-  blend_weight = from_jars(book, root, batches, start, false, start + 1)
-    + before_drying(book, root, start, dried)
+  dried = scale * weighed_out(book, root, start, true)
+    + from_jars(book, root, scale, start, true, start + 1)
+  blend_weight =
+    from_jars(book, root, scale, start, false, start + 1) + before_drying(book, root, start, dried)
   called_for(book.items[start].parts(), blend_weight, item, is_dried)
-    + from_jars(book, root, batches, item, is_dried, start + 1)
+    + from_jars(book, root, scale, item, is_dried, start + 1)
 }
 
 // How much of an item, as its lines are written, dries to `weight`.
@@ -51,7 +51,7 @@ pub spec fn before_drying(book: Book, root: Int, item: Int, weight: Int) -> Int 
 
 // A weight that any item in `root` dries from with no rounding.
 pub spec fn sample_for(book: Book, root: Int) -> Int {
-  batch_for(book, root, book.items.size) * hundred_percent
+  base_for(book, root, book.items.size) * hundred_percent
 }
 
 // What's left of `sample` of an item after drying. A dried line loses nothing.
@@ -80,10 +80,10 @@ pub spec fn left_of_lines(book: Book, blend: Int, sample: Int, count: Int) -> In
   left_of_lines(book, blend, sample, count - 1) + part.amount.value() * left
 }
 
-// The code chooses how many batches to work with, which changes no proportion.
-pub spec fn batches_for(book: Book, root: Int) -> Int {
+// The code chooses what to multiply the base by, which changes no proportion.
+pub spec fn scale_for(book: Book, root: Int) -> Int {
   if 0 <= root < book.items.size and plan_for(book, root) returns _ {
-    plan_for(book, root).batches.value()
+    plan_for(book, root).scale.value()
   } else {
     0
   }
@@ -94,7 +94,7 @@ data Yield { before: Nat, after: Nat } where not after.is_zero()
 
 data Plan {
   yields: List<Yield?>,  // for each item that's a jar
-  batches: Nat,          // enough for every jar to open into whole numbers
+  scale: Nat,            // multiplies the base, so that every jar opens into whole numbers
 }
 
 // Returns the weights of the raw ingredients in `root`, with every jar opened. Each blend is split
@@ -103,7 +103,7 @@ pub fn raw_weights(book: Book, root: Size) -> Weights {
   require root < book.items.size
 
   spec count = book.items.size
-  claim result.fits(book) and batches_for(book, root) > 0
+  claim result.fits(book) and scale_for(book, root) > 0
   claim every at in 0..count {
     result.of(at, false)
         == (if is_ingredient(book, at) { opened_weight(book, root, at, false) } else { 0 })
@@ -112,23 +112,23 @@ pub fn raw_weights(book: Book, root: Size) -> Weights {
   }
 
   plan = plan_for(book, root)
-  spec batches = plan.batches.value()
-  var raw = weights.only(book, root, weights.batch_size(book, root).mul(plan.batches))
+  spec scale = plan.scale.value()
+  var raw = weights.only(book, root, weights.base_weight(book, root).mul(plan.scale))
   for at, item in reverse book.items {
-    invariant is_opened_from(book, root, batches, raw, false, at)
-    invariant is_opened_from(book, root, batches, raw, true, at)
+    invariant is_opened_from(book, root, scale, raw, false, at)
+    invariant is_opened_from(book, root, scale, raw, true, at)
 
     spec before = raw
     if item.contents is :blend(parts) {
       proof blend_opens(book, root, plan, at)
       if plan.yields[at] is some(jar) { open(edit raw, at, jar) }
-      prove raw.of(at, false) == whole_of(book, root, batches, true, at) and raw.of(at, true) == 0
+      prove raw.of(at, false) == whole_of(book, root, scale, true, at) and raw.of(at, true) == 0
       weights.split(edit raw, at, parts)
-      proof after_blend(book, root, batches, before, raw, false, at)
-      proof after_blend(book, root, batches, before, raw, true, at)
+      proof after_blend(book, root, scale, before, raw, false, at)
+      proof after_blend(book, root, scale, before, raw, true, at)
     } else {
-      proof after_ingredient(book, root, batches, raw, false, at)
-      proof after_ingredient(book, root, batches, raw, true, at)
+      proof after_ingredient(book, root, scale, raw, false, at)
+      proof after_ingredient(book, root, scale, raw, true, at)
     }
   }
 
@@ -157,22 +157,22 @@ fn plan_for(book: Book, root: Size) -> Plan {
 
   is_used = nesting.used_items(book, root)
   is_jar = find_jars(book, root, is_used)
-  var plan = Plan { yields: List<Yield?>.filled(book.items.size, none), batches: Nat.from_u64(1) }
+  var plan = Plan { yields: List<Yield?>.filled(book.items.size, none), scale: Nat.from_u64(1) }
   proof no_jars(plan.yields, book.items.size)
   if not is_jar.has(true) { return plan }
 
-  batch = weights.batch_size(book, root)
-  sample = batch.mul(Nat.from_u64(hundred_percent))
-  left = dry_samples(book, is_used, batch, sample)
+  base = weights.base_weight(book, root)
+  sample = base.mul(Nat.from_u64(hundred_percent))
+  left = dry_samples(book, is_used, base, sample)
   for at in 0..book.items.size {
     invariant every n in 0..at { suits(book, root, n, plan.yields[n]) }
     invariant every n in at..book.items.size { plan.yields[n] is none }
-    invariant plan.batches.value() == product_of(plan.yields, at)
+    invariant plan.scale.value() == product_of(plan.yields, at)
 
     spec before = plan.yields
     if is_jar[at] {
       jar = in_lowest_terms(sample, left[at])
-      plan.batches = plan.batches.mul(jar.after)
+      plan.scale = plan.scale.mul(jar.after)
       plan.yields[at] = jar
       proof weights.called_for_is_in(book, root, at, true)
       proof same_product(before, plan.yields, at)
@@ -214,10 +214,10 @@ fn find_jars(book: Book, _root: Size, is_used: [Bool]) -> List<Bool> {
   is_jar
 }
 
-// Returns what's left of a sample of each item that's used. A sample is 100,000,000 batches.
-fn dry_samples(book: Book, is_used: [Bool], batch: Nat, sample: Nat) -> List<Nat> {
+// Returns what's left of a sample of each item that's used. A sample is 100,000,000 times the base.
+fn dry_samples(book: Book, is_used: [Bool], base: Nat, sample: Nat) -> List<Nat> {
   proved require nesting.has_parts_marked(book, is_used, 0)
-  proved require sample.value() == batch.value() * hundred_percent
+  proved require sample.value() == base.value() * hundred_percent
   claim result.size == book.items.size
   claim every at, weight in result {
     if is_used[at] { weight.value() == left_of(book, at, sample.value()) }
@@ -231,7 +231,7 @@ fn dry_samples(book: Book, is_used: [Bool], batch: Nat, sample: Nat) -> List<Nat
 
     if not is_used[at] { continue }
     left[at] = match item.contents {
-      :ingredient(raw) => batch.mul(Nat.from_u64(u64(raw.share_left())))
+      :ingredient(raw) => base.mul(Nat.from_u64(u64(raw.share_left())))
       :blend(_) => dry_blend(book, at, left, sample)
     }
   }

@@ -1,8 +1,9 @@
 // Expands a blend into what has to be weighed out for it, and dries that. "Plain" and "dried" say
 // how a line was weighed, and a finished weight is what's left of both kinds after drying.
 //
-// Nothing is rounded. The weights are those of an imaginary batch that's large enough to split into
-// whole numbers all the way down, so they only have meaning in proportion to each other.
+// Nothing is rounded. The weights start from a base: an imaginary weight of the blend that's large
+// enough to split into whole numbers all the way down. So they only have meaning in proportion to
+// each other.
 part proofs/weights
 
 import big { Nat }
@@ -22,8 +23,8 @@ pub spec fn finished_weight(book: Book, root: Int, item: Int) -> Int {
   once_dry(book, item, plain, jars.opened_weight(book, root, item, true))
 }
 
-// What all that's weighed out for a batch of `root` comes to after drying.
-pub spec fn dried_batch(book: Book, root: Int) -> Int {
+// What all that's weighed out for the base of `root` comes to after drying.
+pub spec fn finished_base(book: Book, root: Int) -> Int {
   range_list(0, book.items.size).sum(item => {
     once_dry(book, item, weighed_out(book, root, item, false), weighed_out(book, root, item, true))
   })
@@ -40,7 +41,7 @@ pub spec fn is_ingredient(book: Book, item: Int) -> Bool {
   book.items.get(item)?.contents is some(:ingredient(_))
 }
 
-// How much of an item is weighed out for a batch of `root`. A blend on a plain line isn't, since
+// How much of an item is weighed out for the base of `root`. A blend on a plain line isn't, since
 // its own lines are. Only the blends after an item in the book can call for it.
 pub spec fn weighed_out(book: Book, root: Int, item: Int, is_dried: Bool) -> Int {
   if is_dried or is_ingredient(book, item) {
@@ -51,13 +52,13 @@ pub spec fn weighed_out(book: Book, root: Int, item: Int, is_dried: Bool) -> Int
 }
 
 // The sum of what each blend from `start` on calls for of an item, on its dried lines or on its
-// plain ones. The root is the whole batch, and only plain lines are followed.
+// plain ones. The root is the whole base, and only plain lines are followed.
 pub spec fn demand(book: Book, root: Int, item: Int, is_dried: Bool, start: Int) -> Int {
   claim result >= 0
   decreases book.items.size - start
 
   if not 0 <= start < book.items.size {
-    return if item == root and not is_dried { batch_for(book, root, book.items.size) } else { 0 }
+    return if item == root and not is_dried { base_for(book, root, book.items.size) } else { 0 }
   }
 
   blend_weight = demand(book, root, start, false, start + 1)
@@ -84,12 +85,12 @@ pub spec fn amount_of(parts: [Part], item: Int, is_dried: Bool) -> Int {
 }
 
 // The product of the totals of the blends in `root` that come before `end`.
-pub spec fn batch_for(book: Book, root: Int, end: Int) -> Int {
+pub spec fn base_for(book: Book, root: Int, end: Int) -> Int {
   claim result > 0
 
   if not 0 < end <= book.items.size { return 1 }
   total = total_of(book.items[end - 1].parts())
-  batch_for(book, root, end - 1) * if is_in(book, end - 1, root) and total > 0 { total } else { 1 }
+  base_for(book, root, end - 1) * if is_in(book, end - 1, root) and total > 0 { total } else { 1 }
 }
 
 pub spec fn Weights.of(self, item: Int, is_dried: Bool) -> Int {
@@ -104,7 +105,7 @@ pub spec fn Weights.total(self) -> Int {
   @plain.sum(weight => weight.value()) + @dried.sum(weight => weight.value())
 }
 
-// Returns the finished weight of each item of the book in a batch of `root`. It's 0 for a blend,
+// Returns the finished weight of each item of the book in `root`. It's 0 for a blend,
 // and for an ingredient that isn't used.
 pub fn finished_weights(book: Book, root: Size) -> List<Nat> {
   require root < book.items.size
@@ -113,8 +114,8 @@ pub fn finished_weights(book: Book, root: Size) -> List<Nat> {
   claim every at, weight in result { is_in(book, at, root) or weight.value() == 0 }
 
   // Opening the jars loses no finished weight and adds none, to rounding or otherwise.
-  spec batches = jars.batches_for(book, root)
-  claim batches > 0 and result.sum(weight => weight.value()) == batches * dried_batch(book, root)
+  spec scale = jars.scale_for(book, root)
+  claim scale > 0 and result.sum(weight => weight.value()) == scale * finished_base(book, root)
 
   // Drying comes after all the mixing, so that no loss can be applied twice.
   finished = after_drying(book, jars.raw_weights(book, root))
@@ -152,14 +153,14 @@ pub fn after_drying(book: Book, take weights: Weights) -> List<Nat> {
 }
 
 // No way down passes through a blend twice, so the product of the blends' totals always splits.
-pub fn batch_size(book: Book, root: Size) -> Nat {
+pub fn base_weight(book: Book, root: Size) -> Nat {
   require root < book.items.size
-  claim result.value() == batch_for(book, root, book.items.size)
+  claim result.value() == base_for(book, root, book.items.size)
 
   is_used = nesting.used_items(book, root)
   var size = Nat.from_u64(1)
   for at, item in book.items {
-    invariant size.value() == batch_for(book, root, at)
+    invariant size.value() == base_for(book, root, at)
 
     if is_used[at] and item.contents is :blend(parts) { size = size.mul(total_amount(parts)) }
   }
@@ -167,7 +168,7 @@ pub fn batch_size(book: Book, root: Size) -> Nat {
   size
 }
 
-// Returns what to weigh out for a batch of `root`. Each blend is split just once, after all the
+// Returns what to weigh out for the base of `root`. Each blend is split just once, after all the
 // blends that use it, however many ways lead to it.
 pub fn weigh_out(book: Book, root: Size) -> Weights {
   require root < book.items.size
@@ -179,9 +180,9 @@ pub fn weigh_out(book: Book, root: Size) -> Weights {
   }
 
   // Nothing is lost, to rounding or otherwise, and nothing is counted twice.
-  claim result.total() == batch_for(book, root, count)
+  claim result.total() == base_for(book, root, count)
 
-  var weights = only(book, root, batch_size(book, root))
+  var weights = only(book, root, base_weight(book, root))
   for at, item in reverse book.items {
     invariant is_split_from(book, root, weights, false, at)
     invariant is_split_from(book, root, weights, true, at)

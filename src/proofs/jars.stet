@@ -5,22 +5,22 @@ part of jars
 spec fn mixed(
   book: Book,
   root: Int,
-  batches: Int,
+  scale: Int,
   opens: Bool,
   item: Int,
   is_dried: Bool,
   start: Int,
 ) -> Int {
-  claim batches < 0 or result >= 0
+  claim scale < 0 or result >= 0
 
-  batches * demand(book, root, item, is_dried, start)
-    + if opens { from_jars(book, root, batches, item, is_dried, start) } else { 0 }
+  scale * demand(book, root, item, is_dried, start)
+    + if opens { from_jars(book, root, scale, item, is_dried, start) } else { 0 }
 }
 
 // How much of a blend is split.
-spec fn whole_of(book: Book, root: Int, batches: Int, opens: Bool, blend: Int) -> Int {
-  dried = mixed(book, root, batches, opens, blend, true, blend + 1)
-  mixed(book, root, batches, opens, blend, false, blend + 1)
+spec fn whole_of(book: Book, root: Int, scale: Int, opens: Bool, blend: Int) -> Int {
+  dried = mixed(book, root, scale, opens, blend, true, blend + 1)
+  mixed(book, root, scale, opens, blend, false, blend + 1)
     + if opens { before_drying(book, root, blend, dried) } else { 0 }
 }
 
@@ -28,26 +28,26 @@ spec fn whole_of(book: Book, root: Int, batches: Int, opens: Bool, blend: Int) -
 proof fn mixed_step(
   book: Book,
   root: Int,
-  batches: Int,
+  scale: Int,
   opens: Bool,
   item: Int,
   is_dried: Bool,
   at: Int,
 ) {
-  require 0 <= root < book.items.size, 0 <= at < book.items.size, batches >= 0
+  require 0 <= root < book.items.size, 0 <= at < book.items.size, scale >= 0
 
   spec parts = book.items[at].parts()
-  spec whole = whole_of(book, root, batches, opens, at)
-  claim mixed(book, root, batches, opens, item, is_dried, at)
-    == mixed(book, root, batches, opens, item, is_dried, at + 1)
+  spec whole = whole_of(book, root, scale, opens, at)
+  claim mixed(book, root, scale, opens, item, is_dried, at)
+    == mixed(book, root, scale, opens, item, is_dried, at + 1)
       + called_for(parts, whole, item, is_dried)
 
   outside = demand(book, root, at, false, at + 1)
-  inside = whole - batches * outside
+  inside = whole - scale * outside
 
   if not is_ingredient(book, at) {
     weights.blend_splits(book, root, at)
-    calls_add(parts, outside, batches, inside, item, is_dried)
+    calls_add(parts, outside, scale, inside, item, is_dried)
   }
 }
 
@@ -64,18 +64,18 @@ proof fn calls_add(parts: [Part], whole: Int, times: Int, extra: Int, item: Int,
 spec fn is_opened_from(
   book: Book,
   root: Int,
-  batches: Int,
+  scale: Int,
   raw: Weights,
   is_dried: Bool,
   start: Int,
 ) -> Bool {
   (every n in 0..start {
-    raw.of(n, is_dried) == mixed(book, root, batches, true, n, is_dried, start)
+    raw.of(n, is_dried) == mixed(book, root, scale, true, n, is_dried, start)
   })
     and every n in start..book.items.size {
       raw.of(n, is_dried)
         == if is_ingredient(book, n) {
-          mixed(book, root, batches, true, n, is_dried, n + 1)
+          mixed(book, root, scale, true, n, is_dried, n + 1)
         } else {
           0
         }
@@ -85,89 +85,89 @@ spec fn is_opened_from(
 proof fn after_blend(
   book: Book,
   root: Int,
-  batches: Int,
+  scale: Int,
   before: Weights,
   after: Weights,
   is_dried: Bool,
   at: Int,
 ) {
-  require 0 <= root < book.items.size, 0 <= at < book.items.size, batches >= 0
+  require 0 <= root < book.items.size, 0 <= at < book.items.size, scale >= 0
 
   spec parts = book.items[at].parts()
-  spec whole = whole_of(book, root, batches, true, at)
+  spec whole = whole_of(book, root, scale, true, at)
 
-  require not is_ingredient(book, at), is_opened_from(book, root, batches, before, is_dried, at + 1)
+  require not is_ingredient(book, at), is_opened_from(book, root, scale, before, is_dried, at + 1)
   require after.of(at, is_dried) == if is_dried { called_for(parts, whole, at, true) } else { 0 }
   require every n in 0..book.items.size {
     n == at
       or after.of(n, is_dried) == before.of(n, is_dried) + called_for(parts, whole, n, is_dried)
   }
 
-  claim is_opened_from(book, root, batches, after, is_dried, at)
+  claim is_opened_from(book, root, scale, after, is_dried, at)
 
   prove every n in 0..at {
-    after.of(n, is_dried) == mixed(book, root, batches, true, n, is_dried, at)
+    after.of(n, is_dried) == mixed(book, root, scale, true, n, is_dried, at)
   } by {
-    mixed_step(book, root, batches, true, n, is_dried, at)
+    mixed_step(book, root, scale, true, n, is_dried, at)
   }
 }
 
 proof fn after_ingredient(
   book: Book,
   root: Int,
-  batches: Int,
+  scale: Int,
   raw: Weights,
   is_dried: Bool,
   at: Int,
 ) {
-  require 0 <= root < book.items.size, 0 <= at < book.items.size, batches >= 0
-  require is_ingredient(book, at), is_opened_from(book, root, batches, raw, is_dried, at + 1)
-  claim is_opened_from(book, root, batches, raw, is_dried, at)
+  require 0 <= root < book.items.size, 0 <= at < book.items.size, scale >= 0
+  require is_ingredient(book, at), is_opened_from(book, root, scale, raw, is_dried, at + 1)
+  claim is_opened_from(book, root, scale, raw, is_dried, at)
 }
 
 proof fn not_mixed(
   book: Book,
   root: Int,
-  batches: Int,
+  scale: Int,
   opens: Bool,
   item: Int,
   is_dried: Bool,
   start: Int,
 ) {
-  require 0 <= root < book.items.size, 0 <= start <= book.items.size, batches >= 0
+  require 0 <= root < book.items.size, 0 <= start <= book.items.size, scale >= 0
   require not weights.is_called_for(book, root, item, is_dried)
-  claim mixed(book, root, batches, opens, item, is_dried, start) == 0
+  claim mixed(book, root, scale, opens, item, is_dried, start) == 0
   decreases book.items.size - start
 
   if start < book.items.size {
-    not_mixed(book, root, batches, opens, item, is_dried, start + 1)
-    mixed_step(book, root, batches, opens, item, is_dried, start)
+    not_mixed(book, root, scale, opens, item, is_dried, start + 1)
+    mixed_step(book, root, scale, opens, item, is_dried, start)
     if not is_in(book, start, root) {
       weights.called_for_is_in(book, root, start, false)
-      not_mixed(book, root, batches, opens, start, false, start + 1)
-      not_mixed(book, root, batches, opens, start, true, start + 1)
+      not_mixed(book, root, scale, opens, start, false, start + 1)
+      not_mixed(book, root, scale, opens, start, true, start + 1)
     }
   }
 }
 
-proof fn unused(book: Book, root: Int, batches: Int, opens: Bool, at: Int) {
-  require 0 <= root < book.items.size, 0 <= at < book.items.size, batches >= 0
+proof fn unused(book: Book, root: Int, scale: Int, opens: Bool, at: Int) {
+  require 0 <= root < book.items.size, 0 <= at < book.items.size, scale >= 0
   require not is_in(book, at, root)
-  claim mixed(book, root, batches, opens, at, false, at + 1) == 0
-  claim mixed(book, root, batches, opens, at, true, at + 1) == 0
-  claim whole_of(book, root, batches, opens, at) == 0
+  claim mixed(book, root, scale, opens, at, false, at + 1) == 0
+  claim mixed(book, root, scale, opens, at, true, at + 1) == 0
+  claim whole_of(book, root, scale, opens, at) == 0
 
   weights.called_for_is_in(book, root, at, false)
-  not_mixed(book, root, batches, opens, at, false, at + 1)
-  not_mixed(book, root, batches, opens, at, true, at + 1)
+  not_mixed(book, root, scale, opens, at, false, at + 1)
+  not_mixed(book, root, scale, opens, at, true, at + 1)
 }
 
 pub proof fn unused_weigh_nothing(book: Book, root: Int) {
-  require 0 <= root < book.items.size, batches_for(book, root) >= 0
+  require 0 <= root < book.items.size, scale_for(book, root) >= 0
   claim every at in 0..book.items.size {
     if not is_in(book, at, root) { weights.finished_weight(book, root, at) == 0 }
   } by {
-    unused(book, root, batches_for(book, root), true, at)
+    unused(book, root, scale_for(book, root), true, at)
   }
 }
 
@@ -193,7 +193,7 @@ spec fn product_of(yields: [Yield?], end: Int) -> Int {
 
 spec fn is_plan(book: Book, root: Int, plan: Plan) -> Bool {
   plan.yields.size == book.items.size
-    and plan.batches.value() == product_of(plan.yields, book.items.size)
+    and plan.scale.value() == product_of(plan.yields, book.items.size)
     and every at in 0..book.items.size { suits(book, root, at, plan.yields[at]) }
 }
 
@@ -212,7 +212,7 @@ proof fn same_product(before: [Yield?], after: [Yield?], end: Int) {
 spec fn factor_at(book: Book, root: Int, plan: Plan, start: Int) -> Int {
   claim result > 0
 
-  batch_for(book, root, start) * product_of(plan.yields, start)
+  base_for(book, root, start) * product_of(plan.yields, start)
 }
 
 // Opening a jar uses up only its own factor, and gives a weight that dries to just what it held.
@@ -234,10 +234,10 @@ proof fn jar_opens(book: Book, root: Int, at: Int, jar: Yield, rest: Int, dried:
 }
 
 // Whether a blend is opened and split with no rounding.
-spec fn is_exact(book: Book, root: Int, batches: Int, opens: Bool, at: Int) -> Bool {
+spec fn is_exact(book: Book, root: Int, scale: Int, opens: Bool, at: Int) -> Bool {
   sample = sample_for(book, root)
-  dried = mixed(book, root, batches, opens, at, true, at + 1)
-  divides(total_of(book.items.get(at)?.parts() else []), whole_of(book, root, batches, opens, at))
+  dried = mixed(book, root, scale, opens, at, true, at + 1)
+  divides(total_of(book.items.get(at)?.parts() else []), whole_of(book, root, scale, opens, at))
     and if opens {
       before_drying(book, root, at, dried) * left_of(book, at, sample) == dried * sample
     }
@@ -247,21 +247,21 @@ proof fn used_blend_opens(book: Book, root: Int, plan: Plan, at: Int) {
   require 0 <= root < book.items.size, 0 <= at < book.items.size, is_plan(book, root, plan)
   require not is_ingredient(book, at), is_in(book, at, root)
 
-  spec batches = plan.batches.value()
+  spec scale = plan.scale.value()
   spec total = total_of(book.items[at].parts())
-  spec plain = mixed(book, root, batches, true, at, false, at + 1)
-  spec dried = mixed(book, root, batches, true, at, true, at + 1)
+  spec plain = mixed(book, root, scale, true, at, false, at + 1)
+  spec dried = mixed(book, root, scale, true, at, true, at + 1)
   spec factor = factor_at(book, root, plan, at + 1)
   spec rest = factor_at(book, root, plan, at) * total
 
   require divides(factor, plain), divides(factor, dried)
 
-  claim total > 0 and divides(rest, whole_of(book, root, batches, true, at))
+  claim total > 0 and divides(rest, whole_of(book, root, scale, true, at))
   claim factor == rest * if plan.yields[at] is some(jar) { jar.after.value() } else { 1 }
-  claim is_exact(book, root, batches, true, at) and opens_by(book, root, at, plan.yields[at], dried)
+  claim is_exact(book, root, scale, true, at) and opens_by(book, root, at, plan.yields[at], dried)
 
   weights.total_is_positive(book.items[at].parts())
-  prove batch_for(book, root, at + 1) == batch_for(book, root, at) * total
+  prove base_for(book, root, at + 1) == base_for(book, root, at) * total
   if plan.yields[at] is some(jar) {
     prove product_of(plan.yields, at + 1) == product_of(plan.yields, at) * jar.after.value()
     prove factor == rest * jar.after.value()
@@ -269,7 +269,7 @@ proof fn used_blend_opens(book: Book, root: Int, plan: Plan, at: Int) {
     divisors.of_sum(rest, plain, before_drying(book, root, at, dried), 1)
   } else {
     prove factor == rest
-    not_mixed(book, root, batches, true, at, true, at + 1)
+    not_mixed(book, root, scale, true, at, true, at + 1)
   }
 }
 
@@ -282,10 +282,10 @@ spec fn opens_by(book: Book, root: Int, at: Int, planned: Yield?, dried: Int) ->
 proof fn mixed_splits(book: Book, root: Int, plan: Plan, item: Int, is_dried: Bool, start: Int) {
   require 0 <= root < book.items.size, 0 <= start <= book.items.size, is_plan(book, root, plan)
 
-  spec batches = plan.batches.value()
+  spec scale = plan.scale.value()
   claim divides(
     factor_at(book, root, plan, start),
-    mixed(book, root, batches, true, item, is_dried, start),
+    mixed(book, root, scale, true, item, is_dried, start),
   )
 
   decreases book.items.size - start
@@ -293,13 +293,13 @@ proof fn mixed_splits(book: Book, root: Int, plan: Plan, item: Int, is_dried: Bo
   if start < book.items.size {
     parts = book.items[start].parts()
     rest = factor_at(book, root, plan, start)
-    had = mixed(book, root, batches, true, item, is_dried, start + 1)
-    whole = whole_of(book, root, batches, true, start)
+    had = mixed(book, root, scale, true, item, is_dried, start + 1)
+    whole = whole_of(book, root, scale, true, start)
     mixed_splits(book, root, plan, item, is_dried, start + 1)
-    mixed_step(book, root, batches, true, item, is_dried, start)
+    mixed_step(book, root, scale, true, item, is_dried, start)
     prove suits(book, root, start, plan.yields[start])
     if not is_in(book, start, root) {
-      unused(book, root, batches, true, start)
+      unused(book, root, scale, true, start)
       weights.called_for_is_in(book, root, start, true)
     } else if not is_ingredient(book, start) {
       mixed_splits(book, root, plan, start, false, start + 1)
@@ -318,22 +318,16 @@ proof fn blend_opens(book: Book, root: Int, plan: Plan, at: Int) {
   require 0 <= root < book.items.size, 0 <= at < book.items.size, is_plan(book, root, plan)
   require not is_ingredient(book, at)
 
-  spec batches = plan.batches.value()
-  claim is_exact(book, root, batches, true, at)
-  claim opens_by(
-    book,
-    root,
-    at,
-    plan.yields[at],
-    mixed(book, root, batches, true, at, true, at + 1),
-  )
+  spec scale = plan.scale.value()
+  claim is_exact(book, root, scale, true, at)
+  claim opens_by(book, root, at, plan.yields[at], mixed(book, root, scale, true, at, true, at + 1))
 
   if is_in(book, at, root) {
     mixed_splits(book, root, plan, at, false, at + 1)
     mixed_splits(book, root, plan, at, true, at + 1)
     used_blend_opens(book, root, plan, at)
   } else {
-    unused(book, root, batches, true, at)
+    unused(book, root, scale, true, at)
   }
 }
 
@@ -341,7 +335,7 @@ proof fn blend_opens(book: Book, root: Int, plan: Plan, at: Int) {
 spec fn totals_from(book: Book, root: Int, start: Int) -> Int {
   claim result > 0
   claim if 0 <= start <= book.items.size {
-    result * batch_for(book, root, start) == batch_for(book, root, book.items.size)
+    result * base_for(book, root, start) == base_for(book, root, book.items.size)
   }
 
   decreases book.items.size - start
@@ -369,7 +363,7 @@ proof fn left_splits(book: Book, root: Int, item: Int, end: Int) {
     divisors.of_sum(
       rest,
       0,
-      batch_for(book, root, book.items.size),
+      base_for(book, root, book.items.size),
       hundred_percent - (raw.loss else 0),
     )
   } else {
@@ -475,80 +469,80 @@ proof fn items_are_lines(book: Book, root: Int, blend: Int, count: Int) {
 }
 
 // The worth of the items before `end`, once the blends from `start` on have been split.
-spec fn mix_worth(book: Book, root: Int, batches: Int, opens: Bool, start: Int, end: Int) -> Int {
+spec fn mix_worth(book: Book, root: Int, scale: Int, opens: Bool, start: Int, end: Int) -> Int {
   decreases end
 
   if end <= 0 { return 0 }
-  plain = mixed(book, root, batches, opens, end - 1, false, start)
-  dried = mixed(book, root, batches, opens, end - 1, true, start)
-  mix_worth(book, root, batches, opens, start, end - 1) + worth(book, root, end - 1, plain, dried)
+  plain = mixed(book, root, scale, opens, end - 1, false, start)
+  dried = mixed(book, root, scale, opens, end - 1, true, start)
+  mix_worth(book, root, scale, opens, start, end - 1) + worth(book, root, end - 1, plain, dried)
 }
 
 proof fn worth_moves(
   book: Book,
   root: Int,
-  batches: Int,
+  scale: Int,
   opens: Bool,
   at: Int,
   times: Int,
   end: Int,
 ) {
-  require 0 <= root < book.items.size, 0 <= at < book.items.size, batches >= 0, end >= 0
+  require 0 <= root < book.items.size, 0 <= at < book.items.size, scale >= 0, end >= 0
 
   spec parts = book.items[at].parts()
 
   require times
     == if total_of(parts) > 0 {
-      whole_of(book, root, batches, opens, at) / total_of(parts)
+      whole_of(book, root, scale, opens, at) / total_of(parts)
     } else {
       0
     }
 
-  claim mix_worth(book, root, batches, opens, at, end)
-    == mix_worth(book, root, batches, opens, at + 1, end)
+  claim mix_worth(book, root, scale, opens, at, end)
+    == mix_worth(book, root, scale, opens, at + 1, end)
       + times * parts_worth(book, root, parts, end)
 
   decreases end
 
   if end > 0 {
     item = end - 1
-    worth_moves(book, root, batches, opens, at, times, item)
-    mixed_step(book, root, batches, opens, item, false, at)
-    mixed_step(book, root, batches, opens, item, true, at)
+    worth_moves(book, root, scale, opens, at, times, item)
+    mixed_step(book, root, scale, opens, item, false, at)
+    mixed_step(book, root, scale, opens, item, true, at)
   }
 }
 
 // What's left of an item after drying, once every blend has been split.
-spec fn kept_of(book: Book, root: Int, batches: Int, opens: Bool, item: Int) -> Int {
+spec fn kept_of(book: Book, root: Int, scale: Int, opens: Bool, item: Int) -> Int {
   if opens and not is_ingredient(book, item) { return 0 }
-  plain = mixed(book, root, batches, opens, item, false, item + 1)
-  weights.once_dry(book, item, plain, mixed(book, root, batches, opens, item, true, item + 1))
+  plain = mixed(book, root, scale, opens, item, false, item + 1)
+  weights.once_dry(book, item, plain, mixed(book, root, scale, opens, item, true, item + 1))
 }
 
 // An item's worth stays with it, or passes to its parts.
-proof fn worth_is_kept(book: Book, root: Int, batches: Int, opens: Bool, at: Int) {
-  require 0 <= root < book.items.size, 0 <= at < book.items.size, batches >= 0
-  require is_ingredient(book, at) or is_exact(book, root, batches, opens, at)
-  claim mix_worth(book, root, batches, opens, at + 1, at + 1)
-    == mix_worth(book, root, batches, opens, at, at)
-      + batch_for(book, root, book.items.size) * kept_of(book, root, batches, opens, at)
+proof fn worth_is_kept(book: Book, root: Int, scale: Int, opens: Bool, at: Int) {
+  require 0 <= root < book.items.size, 0 <= at < book.items.size, scale >= 0
+  require is_ingredient(book, at) or is_exact(book, root, scale, opens, at)
+  claim mix_worth(book, root, scale, opens, at + 1, at + 1)
+    == mix_worth(book, root, scale, opens, at, at)
+      + base_for(book, root, book.items.size) * kept_of(book, root, scale, opens, at)
 
   parts = book.items[at].parts()
-  whole = whole_of(book, root, batches, opens, at)
-  plain = mixed(book, root, batches, opens, at, false, at + 1)
-  dried = mixed(book, root, batches, opens, at, true, at + 1)
-  kept = batch_for(book, root, book.items.size) * kept_of(book, root, batches, opens, at)
+  whole = whole_of(book, root, scale, opens, at)
+  plain = mixed(book, root, scale, opens, at, false, at + 1)
+  dried = mixed(book, root, scale, opens, at, true, at + 1)
+  kept = base_for(book, root, book.items.size) * kept_of(book, root, scale, opens, at)
   if is_ingredient(book, at) {
-    worth_moves(book, root, batches, opens, at, 0, at)
+    worth_moves(book, root, scale, opens, at, 0, at)
     prove worth(book, root, at, plain, dried) == kept
   } else {
     times = whole / total_of(parts)
-    worth_moves(book, root, batches, opens, at, times, at)
+    worth_moves(book, root, scale, opens, at, times, at)
     if is_in(book, at, root) {
       items_are_lines(book, root, at, parts.size)
       left_is_exact(book, root, at)
     } else {
-      unused(book, root, batches, opens, at)
+      unused(book, root, scale, opens, at)
     }
 
     // The parts gain just the worth that the blend gives up.
@@ -557,77 +551,77 @@ proof fn worth_is_kept(book: Book, root: Int, batches: Int, opens: Bool, at: Int
   }
 }
 
-proof fn all_is_kept(book: Book, root: Int, batches: Int, opens: Bool, end: Int) {
-  require 0 <= root < book.items.size, 0 <= end <= book.items.size, batches >= 0
+proof fn all_is_kept(book: Book, root: Int, scale: Int, opens: Bool, end: Int) {
+  require 0 <= root < book.items.size, 0 <= end <= book.items.size, scale >= 0
   require every at in 0..end {
-    is_ingredient(book, at) or is_exact(book, root, batches, opens, at)
+    is_ingredient(book, at) or is_exact(book, root, scale, opens, at)
   }
 
-  claim mix_worth(book, root, batches, opens, end, end)
-    == batch_for(book, root, book.items.size)
-      * range_list(0, end).sum(item => kept_of(book, root, batches, opens, item))
+  claim mix_worth(book, root, scale, opens, end, end)
+    == base_for(book, root, book.items.size)
+      * range_list(0, end).sum(item => kept_of(book, root, scale, opens, item))
   decreases end
 
   if end > 0 {
-    all_is_kept(book, root, batches, opens, end - 1)
-    worth_is_kept(book, root, batches, opens, end - 1)
+    all_is_kept(book, root, scale, opens, end - 1)
+    worth_is_kept(book, root, scale, opens, end - 1)
   }
 }
 
-proof fn first_worth(book: Book, root: Int, batches: Int, opens: Bool, end: Int) {
+proof fn first_worth(book: Book, root: Int, scale: Int, opens: Bool, end: Int) {
   require root >= 0, end >= 0
 
-  spec all = batches * batch_for(book, root, book.items.size)
-  claim mix_worth(book, root, batches, opens, book.items.size, end)
+  spec all = scale * base_for(book, root, book.items.size)
+  claim mix_worth(book, root, scale, opens, book.items.size, end)
     == if root < end { all * left_of(book, root, sample_for(book, root)) } else { 0 }
 
   decreases end
 
-  if end > 0 { first_worth(book, root, batches, opens, end - 1) }
+  if end > 0 { first_worth(book, root, scale, opens, end - 1) }
 }
 
-proof fn dries_exactly(book: Book, root: Int, batches: Int, opens: Bool) {
+proof fn dries_exactly(book: Book, root: Int, scale: Int, opens: Bool) {
   spec count = book.items.size
 
-  require 0 <= root < count, batches >= 0
+  require 0 <= root < count, scale >= 0
   require every at in 0..count {
-    is_ingredient(book, at) or is_exact(book, root, batches, opens, at)
+    is_ingredient(book, at) or is_exact(book, root, scale, opens, at)
   }
 
-  claim range_list(0, count).sum(item => kept_of(book, root, batches, opens, item))
-    == batches * left_of(book, root, sample_for(book, root))
+  claim range_list(0, count).sum(item => kept_of(book, root, scale, opens, item))
+    == scale * left_of(book, root, sample_for(book, root))
 
-  all_is_kept(book, root, batches, opens, count)
-  first_worth(book, root, batches, opens, count)
+  all_is_kept(book, root, scale, opens, count)
+  first_worth(book, root, scale, opens, count)
 }
 
 // The ingredients' finished weights add up to what's left of the blend's own lines. So each loss
 // comes off once, and a dried line keeps all its weight at any depth, since `left_of` counts it in
 // full.
 pub proof fn label_dries_exactly(book: Book, root: Int) {
-  spec (count, batches) = (book.items.size, batches_for(book, root))
+  spec (count, scale) = (book.items.size, scale_for(book, root))
 
-  require 0 <= root < count, batches > 0
+  require 0 <= root < count, scale > 0
 
   claim range_list(0, count).sum(item => weights.finished_weight(book, root, item))
-    == batches * left_of(book, root, sample_for(book, root))
+    == scale * left_of(book, root, sample_for(book, root))
 
   prove every at in 0..count {
-    if not is_ingredient(book, at) { is_exact(book, root, batches, true, at) }
+    if not is_ingredient(book, at) { is_exact(book, root, scale, true, at) }
   } by {
     blend_opens(book, root, plan_for(book, root), at)
   }
 
-  dries_exactly(book, root, batches, true)
+  dries_exactly(book, root, scale, true)
   prove every at in 0..count {
-    weights.finished_weight(book, root, at) == kept_of(book, root, batches, true, at)
+    weights.finished_weight(book, root, at) == kept_of(book, root, scale, true, at)
   }
 }
 
 // The same goes for what's weighed out.
 pub proof fn sheet_dries_exactly(book: Book, root: Int) {
   require 0 <= root < book.items.size
-  claim weights.dried_batch(book, root) == left_of(book, root, sample_for(book, root))
+  claim weights.finished_base(book, root) == left_of(book, root, sample_for(book, root))
 
   prove every at in 0..book.items.size {
     if not is_ingredient(book, at) { is_exact(book, root, 1, false, at) }

@@ -75,17 +75,17 @@ pub proof fn no_demand(book: Book, root: Int, item: Int, is_dried: Bool, start: 
   }
 }
 
-// Splitting a blend uses up only its own factor of the batch, so the others can still be split.
+// Splitting a blend uses up only its own factor of the base, so the others can still be split.
 proof fn demand_splits(book: Book, root: Int, item: Int, is_dried: Bool, start: Int) {
   require 0 <= root < book.items.size, 0 <= start <= book.items.size
-  claim divides(batch_for(book, root, start), demand(book, root, item, is_dried, start))
+  claim divides(base_for(book, root, start), demand(book, root, item, is_dried, start))
   decreases book.items.size - start
 
   if start < book.items.size {
     demand_splits(book, root, item, is_dried, start + 1)
     demand_splits(book, root, start, false, start + 1)
     parts = book.items[start].parts()
-    rest = batch_for(book, root, start)
+    rest = base_for(book, root, start)
     had = demand(book, root, item, is_dried, start + 1)
     whole = demand(book, root, start, false, start + 1)
     if not is_in(book, start, root) {

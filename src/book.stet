@@ -83,14 +83,14 @@ pub spec fn is_linked_from(items: [Item], definitions: [Definition]) -> Bool {
 pub fn link(definitions: [Definition]) -> Book {
   claim succeeds
     == (naming.has_no_fault(definitions)
-      and not naming.has_empty_jar(definitions, definitions.size))
+      and not naming.has_line_dried_to_nothing(definitions, definitions.size))
   claim if succeeds { is_linked_from(result.items, definitions) }
 
   // A dried line of which nothing is left is reported only if there's no other fault.
   claim if fails problem {
     naming.is_at_fault(definitions, problem.place)
       or (naming.has_no_fault(definitions)
-        and naming.is_first_empty_jar(definitions, problem.place))
+        and naming.is_first_dried_to_nothing(definitions, problem.place))
   }
 
   numbers = number_names(definitions)
@@ -115,23 +115,25 @@ pub fn link(definitions: [Definition]) -> Book {
   proof all_linked(definitions, uses, order, positions, items)
   book = Book { items }
   proof no_fault(book, definitions)
-  refuse_empty_jars(book, definitions, positions)
+  refuse_lines_dried_to_nothing(book, definitions, positions)
   book
 }
 
 // Goes by the order of the sheets, and not of the book, so that the first such line is reported.
-fn refuse_empty_jars(book: Book, definitions: [Definition], positions: [Size]) {
+fn refuse_lines_dried_to_nothing(book: Book, definitions: [Definition], positions: [Size]) {
   proved require is_linked_from(book.items, definitions), are_at(book.items, definitions, positions)
-  claim succeeds == not naming.has_empty_jar(definitions, definitions.size)
-  claim if fails problem { naming.is_first_empty_jar(definitions, problem.place) }
+  claim succeeds == not naming.has_line_dried_to_nothing(definitions, definitions.size)
+  claim if fails problem { naming.is_first_dried_to_nothing(definitions, problem.place) }
 
   is_gone = nesting.drying_away(book)
   for number, definition in definitions {
-    invariant not naming.has_empty_jar(definitions, number)
+    invariant not naming.has_line_dried_to_nothing(definitions, number)
 
     :blend(portions) = definition.body else continue
     for line, part in book.items[positions[number]].parts() {
-      invariant every earlier in 0..line { not naming.is_empty_jar(definitions, portions[earlier]) }
+      invariant every earlier in 0..line {
+        not naming.is_dried_to_nothing(definitions, portions[earlier])
+      }
 
       proof dries_alike(book, definitions, part.item, portions[line].name, definitions.size)
       if part.is_dried and is_gone[part.item] {

@@ -67,21 +67,21 @@ spec fn shown_weighing(row: Row) -> ShownRow {
   ShownRow { name: row.name, amount: fixed_point_text(row.hundredths.value(), 2), after }
 }
 
-spec fn before_weighings(sheet: Batch) -> [u8] {
-  sheet.title
+spec fn before_weighings(batch: Batch) -> [u8] {
+  batch.title
     + "\n\nTo make "
-    + sheet.target.number
+    + batch.target.number
     + " "
-    + sheet.target.unit
+    + batch.target.unit
     + " after drying, weigh out:\n"
 }
 
 // Whether a text says all that's on a batch sheet, in order, and nothing else. Only the widths of
 // the gaps are left open.
-pub spec fn shows_batch(text: [u8], sheet: Batch) -> Bool {
+pub spec fn shows_batch(text: [u8], batch: Batch) -> Bool {
   any middle: Text {
-    are_columns_of(middle, sheet.rows.map(row => shown_weighing(row)))
-      and text == before_weighings(sheet) + middle + ending(sheet.allergens)
+    are_columns_of(middle, batch.rows.map(row => shown_weighing(row)))
+      and text == before_weighings(batch) + middle + ending(batch.allergens)
   }
 }
 
@@ -119,14 +119,14 @@ fn entry_rows(entries: [Entry]) -> Text {
   two_columns(cells)
 }
 
-pub fn render_batch(sheet: Batch) -> Text {
-  claim shows_batch(result, sheet)
+pub fn render_batch(batch: Batch) -> Text {
+  claim shows_batch(result, batch)
   claim every allergen: Text {
-    if allergen_text.covers(sheet.allergens, allergen) { declares(result, allergen) }
+    if allergen_text.covers(batch.allergens, allergen) { declares(result, allergen) }
   }
 
-  heading = "To make {sheet.target.number} {sheet.target.unit} after drying, weigh out:"
-  "{sheet.title}\n\n{heading}\n{batch_rows(sheet.rows)}\n{allergen_line(sheet.allergens)}"
+  heading = "To make {batch.target.number} {batch.target.unit} after drying, weigh out:"
+  "{batch.title}\n\n{heading}\n{batch_rows(batch.rows)}\n{allergen_line(batch.allergens)}"
 }
 
 fn batch_rows(rows: [Row]) -> Text {

@@ -236,7 +236,7 @@ fn Job.shares(self) -> List<(Text, Fraction)> {
 }
 
 fn Job.share_rounded_down(self, raw: Raw) -> Int {
-  if @empty_jar() is not none { return 0 }
+  if @dried_line_error() is not none { return 0 }
   (_, share) = @shares().first_where(pair => pair.0.equals_no_case_ascii(@name(raw))) else return 0
   share.times(fraction(100 * million, 1)).floor()
 }
@@ -355,7 +355,7 @@ fn nothing_left(sheet: Sheet, line: Int, name: Str) -> Text {
 }
 
 // The error for the first dried line of which nothing is left.
-fn Job.empty_jar(self) -> Text? {
+fn Job.dried_line_error(self) -> Text? {
   for sheet, lines in @sheets() {
     for number, recipe in reverse @recipes {
       heading = lines.find("blend mix {number}") else continue
@@ -372,6 +372,6 @@ fn Job.empty_jar(self) -> Text? {
 
 // The last recipe is the first on its sheet.
 pub fn Job.error(self) -> Text? {
-  if @empty_jar() is some(error) { return error }
+  if @dried_line_error() is some(error) { return error }
   if @shares().is_empty() { nothing_left(@recipes[@top()].sheet, 1, "mix {@top()}") } else { none }
 }

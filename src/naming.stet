@@ -100,24 +100,28 @@ pub spec fn dries_away(definitions: [Definition], name: Str, steps: Int) -> Bool
 
 // Whether a line is dried, and nothing is left of what it names. With no circles, no way down has
 // as many steps as there are definitions.
-pub spec fn is_empty_jar(definitions: [Definition], portion: Portion) -> Bool {
+pub spec fn is_dried_to_nothing(definitions: [Definition], portion: Portion) -> Bool {
   portion.is_dried and dries_away(definitions, portion.name, definitions.size)
 }
 
 // Whether any of the first `end` definitions has such a line.
-pub spec fn has_empty_jar(definitions: [Definition], end: Int) -> Bool {
+pub spec fn has_line_dried_to_nothing(definitions: [Definition], end: Int) -> Bool {
   any number, definition in definitions {
-    number < end and any portion in portions_of(definition) { is_empty_jar(definitions, portion) }
+    number < end
+      and any portion in portions_of(definition) { is_dried_to_nothing(definitions, portion) }
   }
 }
 
-pub spec fn is_first_empty_jar(definitions: [Definition], place: Place) -> Bool {
+pub spec fn is_first_dried_to_nothing(definitions: [Definition], place: Place) -> Bool {
   any number, definition in definitions {
-    not has_empty_jar(definitions, number) and any line, portion in portions_of(definition) {
-      portion.place == place and is_empty_jar(definitions, portion) and every earlier in 0..line {
-        not is_empty_jar(definitions, portions_of(definition)[earlier])
+    not has_line_dried_to_nothing(definitions, number)
+      and any line, portion in portions_of(definition) {
+        portion.place == place
+          and is_dried_to_nothing(definitions, portion)
+          and every earlier in 0..line {
+            not is_dried_to_nothing(definitions, portions_of(definition)[earlier])
+          }
       }
-    }
   }
 }
 

@@ -121,7 +121,7 @@ pub fn finished_weights(book: Book, root: Size) -> List<Nat> {
   finished = after_drying(book, jars.raw_weights(book, root))
   proof jars.unused_weigh_nothing(book, root)
   proof jars.label_dries_exactly(book, root)
-  proof jars.sheet_dries_exactly(book, root)
+  proof jars.weighed_out_dries_exactly(book, root)
   finished
 }
 

@@ -619,7 +619,7 @@ pub proof fn label_dries_exactly(book: Book, root: Int) {
 }
 
 // The same goes for what's weighed out.
-pub proof fn sheet_dries_exactly(book: Book, root: Int) {
+pub proof fn weighed_out_dries_exactly(book: Book, root: Int) {
   require 0 <= root < book.items.size
   claim weights.finished_base(book, root) == left_of(book, root, sample_for(book, root))
 

@@ -1,19 +1,8 @@
-import ./helpers { book_with_top }
+import ./helpers { book_with_pantry }
 import ./sheet
 
-const pantry = """
-  ingredient Tea
-  ingredient apple
-    loss 80%
-  ingredient Nut
-    allergens tree nuts
-  ingredient Rum
-    loss 100%
-    allergens sulphites
-  """
-
 fn batch_of(lines: Str, target: Str) -> Batch {
-  (linked, top) = book_with_top("blend Top\n{lines}\n{pantry}")
+  (linked, top) = book_with_pantry(lines)
   make(linked, top, numbers.parse_target(target) else panic("not a weight"))
 }
 

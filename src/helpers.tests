@@ -8,6 +8,22 @@ pub fn book_with_top(text: Str) -> (Book, Size) {
   (linked, top)
 }
 
+const pantry = """
+  ingredient Tea
+  ingredient apple
+    loss 80%
+  ingredient Nut
+    allergens tree nuts
+  ingredient Rum
+    loss 100%
+    allergens sulphites
+  """
+
+// The same for a blend Top that has these lines, and may use the pantry.
+pub fn book_with_pantry(lines: Str) -> (Book, Size) {
+  book_with_top("blend Top\n{lines}\n{pantry}")
+}
+
 // Returns the sheet's error as it's printed, or none if it has none.
 pub fn error_in(contents: [u8]) -> Text? {
   _ = sheet.parse("a.tea", contents) catch problem { return "{problem}" }

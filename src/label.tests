@@ -1,18 +1,7 @@
-import ./helpers { book_with_top }
-
-const pantry = """
-  ingredient Tea
-  ingredient apple
-    loss 80%
-  ingredient Nut
-    allergens tree nuts
-  ingredient Rum
-    loss 100%
-    allergens sulphites
-  """
+import ./helpers { book_with_pantry }
 
 fn label_of(lines: Str, cutoff: Str = "0%") -> Label {
-  (book, top) = book_with_top("blend Top\n{lines}\n{pantry}")
+  (book, top) = book_with_pantry(lines)
   make(book, top, numbers.parse_percent(cutoff) else panic("not a percentage"))
 }
 

@@ -5,12 +5,23 @@ import ./model { Job, Order }
 
 const pantry: [u8] = embed "../examples/pantry.tea"
 const blends: [u8] = embed "../examples/blends.tea"
+const orchard: [u8] = embed "../examples/orchard.tea"
 
+// The machine starts with the example sheets.
 fn with_tool(scene: fn()) {
   scenarios.run(main, autostart: false, () => {
     write_file("pantry.tea", pantry)
     write_file("blends.tea", blends)
+    write_file("orchard.tea", orchard)
     scene()
+  })
+}
+
+// Writes the sheets as a.tea, b.tea and so on, and runs the command once.
+fn expect_run(sheets: [Str], arguments: Str, expected: CommandResult) {
+  with_tool(() => {
+    for number, text in sheets { write_file(model.sheet_names[number], text) }
+    expect run_command(arguments) == expected
   })
 }
 
@@ -31,54 +42,25 @@ test "the example's label" with scenarios {
     Allergens: MILK, SOY, TREE NUTS
 
     """
-  with_tool(() => {
-    expect run_command("'Holiday tea' pantry.tea blends.tea --cutoff 2%")
-      == CommandResult { stdout }
-    expect run_command("-c 2% 'holiday TEA' blends.tea pantry.tea") == CommandResult { stdout }
-  })
+  expect_run([], "'Holiday tea' pantry.tea blends.tea --cutoff 2%", CommandResult { stdout })
+  expect_run([], "-c 2% 'holiday TEA' blends.tea pantry.tea", CommandResult { stdout })
 }
 
-const orchard = """
-  ingredient Black tea
-    loss 3%
-  ingredient Cinnamon
-  ingredient Apple
-    loss 85%
-  ingredient Orange peel
-    loss 70%
-    allergens sulphites
+const orchard_label = """
+  Orchard tea
 
-  blend Fruit mix
-    3 kg Apple
-    1 kg Orange peel
+  Ingredients, by dried weight:
+    Black tea    59.3%
+    Apple        18.3%
+    Orange peel  12.2%
+    Cinnamon     10.2%
 
-  blend Orchard tea
-    600 g Black tea
-    100 g Cinnamon
-    dried 300 g Fruit mix
+  Allergens: SULPHITES
+
   """
 
-fn expect_run(sheet: Str, arguments: Str, expected: CommandResult) {
-  with_tool(() => {
-    write_file("a.tea", sheet)
-    expect run_command(arguments) == expected
-  })
-}
-
 test "a mix that's weighed from the jar doesn't take its loss again" with scenarios {
-  stdout = """
-    Orchard tea
-
-    Ingredients, by dried weight:
-      Black tea    59.3%
-      Apple        18.3%
-      Orange peel  12.2%
-      Cinnamon     10.2%
-
-    Allergens: SULPHITES
-
-    """
-  expect_run(orchard, "'Orchard tea' a.tea", CommandResult { stdout })
+  expect_run([], "'Orchard tea' pantry.tea orchard.tea", CommandResult { stdout: orchard_label })
 }
 
 test "an ingredient that's weighed both ways is one row of the label" with scenarios {
@@ -117,7 +99,7 @@ test "an ingredient that's weighed both ways is one row of the label" with scena
     Allergens: TREE NUTS
 
     """
-  expect_run(winter, "Winter a.tea --cutoff 2%", CommandResult { stdout })
+  expect_run([winter], "Winter a.tea --cutoff 2%", CommandResult { stdout })
 }
 
 test "a dried line of which nothing is left is a mistake, even in an unused blend" with scenarios {
@@ -135,13 +117,13 @@ test "a dried line of which nothing is left is a mistake, even in an unused blen
       dried 5 g Water
     """
   stderr = "a.tea:10: nothing is left of \"Spray\" after drying\n"
-  expect_run(text, "Plain a.tea", CommandResult { exit_code: 1, stderr })
+  expect_run([text], "Plain a.tea", CommandResult { exit_code: 1, stderr })
 }
 
 test "a dried line needs a weight" with scenarios {
   stderr = "a.tea:3: expected {numbers.weight_hint}, then a name\n"
   text = "ingredient Apple\nblend A\n  dried Apple\n"
-  expect_run(text, "A a.tea", CommandResult { exit_code: 1, stderr })
+  expect_run([text], "A a.tea", CommandResult { exit_code: 1, stderr })
 }
 
 const stockroom = """
@@ -168,19 +150,7 @@ const stockroom = """
   """
 
 test "a label shows label names, even from inside a dried mix" with scenarios {
-  stdout = """
-    Orchard tea
-
-    Ingredients, by dried weight:
-      Black tea    59.3%
-      Apple        18.3%
-      Orange peel  12.2%
-      Cinnamon     10.2%
-
-    Allergens: SULPHITES
-
-    """
-  expect_run(stockroom, "'Orchard tea' a.tea", CommandResult { stdout })
+  expect_run([stockroom], "'Orchard tea' a.tea", CommandResult { stdout: orchard_label })
 }
 
 test "a raw ingredient's label has its label name as the title" with scenarios {
@@ -193,7 +163,7 @@ test "a raw ingredient's label has its label name as the title" with scenarios {
     Allergens: SULPHITES
 
     """
-  expect_run(stockroom, "'peel or-7' a.tea", CommandResult { stdout })
+  expect_run([stockroom], "'peel or-7' a.tea", CommandResult { stdout })
 }
 
 test "equal weights go by their label names" with scenarios {
@@ -225,7 +195,7 @@ test "equal weights go by their label names" with scenarios {
     Allergens: MILK
 
     """
-  expect_run(evening, "Evening a.tea --cutoff 2%", CommandResult { stdout })
+  expect_run([evening], "Evening a.tea --cutoff 2%", CommandResult { stdout })
 }
 
 test "a batch sheet keeps the sheet's names in its rows" with scenarios {
@@ -240,7 +210,7 @@ test "a batch sheet keeps the sheet's names in its rows" with scenarios {
     Allergens: SULPHITES
 
     """
-  expect_run(stockroom, "'Orchard tea' a.tea --batch 5kg", CommandResult { stdout })
+  expect_run([stockroom], "'Orchard tea' a.tea --batch 5kg", CommandResult { stdout })
 }
 
 test "a batch sheet keeps the sheet's name in its title" with scenarios {
@@ -253,7 +223,7 @@ test "a batch sheet keeps the sheet's name in its title" with scenarios {
     Allergens: SULPHITES
 
     """
-  expect_run(stockroom, "'peel or-7' a.tea --batch 30g", CommandResult { stdout })
+  expect_run([stockroom], "'peel or-7' a.tea --batch 30g", CommandResult { stdout })
 }
 
 test "a bad label line is reported, and a good one defines no name" with scenarios {
@@ -270,7 +240,7 @@ test "a bad label line is reported, and a good one defines no name" with scenari
       "a.tea:5: `label` belongs under an `ingredient` line",
     ),
   )
-  expect_run(assam + rest, "{blend} a.tea", CommandResult { exit_code: 1, stderr: "{error}\n" })
+  expect_run([assam + rest], "{blend} a.tea", CommandResult { exit_code: 1, stderr: "{error}\n" })
 }
 
 test "a batch sheet says what to weigh out" with scenarios {
@@ -285,7 +255,7 @@ test "a batch sheet says what to weigh out" with scenarios {
     Allergens: SULPHITES
 
     """
-  expect_run(orchard, "'Orchard tea' a.tea --batch 5kg", CommandResult { stdout })
+  expect_run([], "'Orchard tea' pantry.tea orchard.tea --batch 5kg", CommandResult { stdout })
 }
 
 test "a batch sheet merges its rows, and leaves nothing off whatever the cutoff" with scenarios {
@@ -330,7 +300,7 @@ test "a batch sheet merges its rows, and leaves nothing off whatever the cutoff"
     Allergens: MILK
 
     """
-  expect_run(punch, "Punch a.tea --batch '1.5 kg' --cutoff 10%", CommandResult { stdout })
+  expect_run([punch], "Punch a.tea --batch '1.5 kg' --cutoff 10%", CommandResult { stdout })
 }
 
 test "a batch may be of a raw ingredient" with scenarios {
@@ -343,13 +313,14 @@ test "a batch may be of a raw ingredient" with scenarios {
     Allergens: none declared
 
     """
-  expect_run(orchard, "apple a.tea --batch 250g", CommandResult { stdout })
+  expect_run([], "apple pantry.tea orchard.tea --batch 250g", CommandResult { stdout })
 }
 
 test "a batch that's malformed or 0 is a wrong option" with scenarios {
   stderr = "tealabel: expected a batch of more than 0, such as 5kg: {numbers.weight_hint}\n"
-  arguments = "'Orchard tea' a.tea --batch {each("0kg", "5", "5oz", "-5kg", "''")}"
-  expect_run(orchard, arguments, CommandResult { exit_code: 2, stderr })
+  weight = each("0kg", "5", "5oz", "-5kg", "''")
+  arguments = "'Orchard tea' pantry.tea orchard.tea --batch {weight}"
+  expect_run([], arguments, CommandResult { exit_code: 2, stderr })
 }
 
 test "a batch sheet has the label's errors" with scenarios {
@@ -377,9 +348,7 @@ test "a raw ingredient is all of its own label" with scenarios {
     Allergens: TREE NUTS
 
     """
-  with_tool(() => {
-    expect run_command("'almond flakes' pantry.tea") == CommandResult { stdout }
-  })
+  expect_run([], "'almond flakes' pantry.tea", CommandResult { stdout })
 }
 
 test "a cutoff that leaves off every ingredient still leaves the allergens" with scenarios {
@@ -392,45 +361,35 @@ test "a cutoff that leaves off every ingredient still leaves the allergens" with
     Allergens: MILK, SOY, TREE NUTS
 
     """
-  with_tool(() => {
-    expect run_command("'Holiday tea' pantry.tea blends.tea -c 100%") == CommandResult { stdout }
-  })
+  expect_run([], "'Holiday tea' pantry.tea blends.tea -c 100%", CommandResult { stdout })
 }
 
 test "a sheet can't be given twice" with scenarios {
   stderr = "pantry.tea:3: \"Black tea\" is already defined at pantry.tea:3\n"
-  with_tool(() => {
-    expect run_command("Ginger pantry.tea pantry.tea") == CommandResult { exit_code: 1, stderr }
-  })
+  expect_run([], "Ginger pantry.tea pantry.tea", CommandResult { exit_code: 1, stderr })
 }
 
 test "of several mistakes, the kind decides which is reported, and then the line" with scenarios {
   circle = "blend A\n1 g A\n"
   unknown = "blend B\n1 g X\n1 g Y\n"
   (text, stderr) = each(
-    ("{circle}{unknown}ingredient A\nblend", "new.tea:7: the name is missing\n"),
-    ("{circle}{unknown}ingredient A", "new.tea:6: \"A\" is already defined at new.tea:1\n"),
-    ("{circle}{unknown}blend C", "new.tea:4: unknown name \"X\"\n"),
-    ("{circle}blend C\n{unknown}", "new.tea:3: \"C\" has nothing in it\n"),
+    ("{circle}{unknown}ingredient A\nblend", "a.tea:7: the name is missing\n"),
+    ("{circle}{unknown}ingredient A", "a.tea:6: \"A\" is already defined at a.tea:1\n"),
+    ("{circle}{unknown}blend C", "a.tea:4: unknown name \"X\"\n"),
+    ("{circle}blend C\n{unknown}", "a.tea:3: \"C\" has nothing in it\n"),
   )
-  with_tool(() => {
-    write_file("new.tea", text)
-    expect run_command("A new.tea") == CommandResult { exit_code: 1, stderr }
-  })
+  expect_run([text], "A a.tea", CommandResult { exit_code: 1, stderr })
 }
 
 test "a mistake on any sheet gives its file and line, and no label" with scenarios {
   (text, stderr) = each(
-    ("blend A\n1 g Mint", "new.tea:2: unknown name \"Mint\"\n"),
-    ("blend A\n1 g B\nblend B\n1 g A", "new.tea:4: circular recipe: A -> B -> A\n"),
-    ("allergens egg", "new.tea:1: `allergens` belongs under an `ingredient` line\n"),
-    ("\ningredient Ginger", "new.tea:2: \"Ginger\" is already defined at pantry.tea:9\n"),
+    ("blend A\n1 g Mint", "a.tea:2: unknown name \"Mint\"\n"),
+    ("blend A\n1 g B\nblend B\n1 g A", "a.tea:4: circular recipe: A -> B -> A\n"),
+    ("allergens egg", "a.tea:1: `allergens` belongs under an `ingredient` line\n"),
+    ("\ningredient Ginger", "a.tea:2: \"Ginger\" is already defined at pantry.tea:9\n"),
   )
-  with_tool(() => {
-    write_file("new.tea", text)
-    expect run_command("'Holiday tea' blends.tea pantry.tea new.tea")
-      == CommandResult { exit_code: 1, stderr }
-  })
+  arguments = "'Holiday tea' blends.tea pantry.tea a.tea"
+  expect_run([text], arguments, CommandResult { exit_code: 1, stderr })
 }
 
 test "a comma inside an allergen gets an error, and not a shuffled label" with scenarios {
@@ -444,11 +403,8 @@ test "a comma inside an allergen gets an error, and not a shuffled label" with s
       "a comma can't stand between digits: write 0.5 or 1000, or put a space after it",
     ),
   )
-  with_tool(() => {
-    write_file("new.tea", "ingredient Topping\nallergens {allergens}")
-    expect run_command("Topping new.tea")
-      == CommandResult { exit_code: 1, stderr: "new.tea:2: {message}\n" }
-  })
+  expected = CommandResult { exit_code: 1, stderr: "a.tea:2: {message}\n" }
+  expect_run(["ingredient Topping\nallergens {allergens}"], "Topping a.tea", expected)
 }
 
 test "a comma in any script's brackets or number gets an error too" with scenarios {
@@ -462,7 +418,7 @@ test "a comma in any script's brackets or number gets an error too" with scenari
     ("loss 70%\n  allergens sulphites ０,５ mg", "3: {digits}"),
   )
   expected = CommandResult { exit_code: 1, stderr: "a.tea:{error}\n" }
-  expect_run("ingredient Praline\n  {lines}\n", "Praline a.tea", expected)
+  expect_run(["ingredient Praline\n  {lines}\n"], "Praline a.tea", expected)
 }
 
 test "an allergen can't be sorted in behind another's `may contain` or `no`" with scenarios {
@@ -479,7 +435,7 @@ test "an allergen can't be sorted in behind another's `may contain` or `no`" wit
     """
   stderr = "a.tea:4: an allergen can't begin with `may`, `no`, `trace`, `traces` or `free from`: "
     + "name it first, as in `peanuts (may contain)`\n"
-  expect_run(truffle, "Truffle a.tea", CommandResult { exit_code: 1, stderr })
+  expect_run([truffle], "Truffle a.tea", CommandResult { exit_code: 1, stderr })
 }
 
 test "the lines under a commented-out heading don't join the definition above" with scenarios {
@@ -498,7 +454,7 @@ test "the lines under a commented-out heading don't join the definition above" w
   (text, blend, line, comment) = each((almond, "Tea", 3, 2), (old_blend, "New", 9, 6))
   stderr = "a.tea:{line}: this line belongs to nothing, since the comment at line {comment} "
     + "reads as a commented-out heading\n"
-  expect_run(text, "{blend} a.tea", CommandResult { exit_code: 1, stderr })
+  expect_run([text], "{blend} a.tea", CommandResult { exit_code: 1, stderr })
 }
 
 test "comments and allergens that only resemble mistakes are fine" with scenarios {
@@ -528,7 +484,7 @@ test "comments and allergens that only resemble mistakes are fine" with scenario
     Allergens: MILK, NOIX, NUTS 【PECAN】, PEANUTS (MAY CONTAIN), SULPHITES <10 PPM, YELLOW NO. 5
 
     """
-  expect_run(truffle, "Truffle a.tea", CommandResult { stdout })
+  expect_run([truffle], "Truffle a.tea", CommandResult { stdout })
 }
 
 test "micrograms don't read as milligrams, and Greek words get their capitals" with scenarios {
@@ -551,7 +507,7 @@ test "micrograms don't read as milligrams, and Greek words get their capitals" w
     Allergens: SULPHITES (12 MG/G), SULPHITES (12 \u{b5}G/G), ΓΆΛΑ, ΜΈΛΙ
 
     """
-  expect_run(fruit, "Fruit a.tea --batch 1kg", CommandResult { stdout })
+  expect_run([fruit], "Fruit a.tea --batch 1kg", CommandResult { stdout })
 }
 
 test "a pasted joiner doesn't get an allergen printed twice" with scenarios {
@@ -576,29 +532,24 @@ test "a pasted joiner doesn't get an allergen printed twice" with scenarios {
     Allergens: MILK, SO\u{200d}Y
 
     """
-  expect_run(fudge, "Fudge a.tea", CommandResult { stdout })
+  expect_run([fudge], "Fudge a.tea", CommandResult { stdout })
 }
 
 test "an invisible character can't hide that a name is defined twice" with scenarios {
-  stderr = "new.tea:2: \"Praline\u{200b}\" is already defined at old.tea:3\n"
-  with_tool(() => {
-    write_file("old.tea", "blend Gift\n1 g Praline\ningredient Praline")
-    write_file("new.tea", "# Pasted from the supplier\ningredient Praline\u{200b}\nallergens nuts")
-    expect run_command("Gift old.tea new.tea") == CommandResult { exit_code: 1, stderr }
-  })
+  gift = "blend Gift\n1 g Praline\ningredient Praline"
+  pasted = "# Pasted from the supplier\ningredient Praline\u{200b}\nallergens nuts"
+  stderr = "b.tea:2: \"Praline\u{200b}\" is already defined at a.tea:3\n"
+  expect_run([gift, pasted], "Gift a.tea b.tea", CommandResult { exit_code: 1, stderr })
 }
 
 test "a mistake on the command line gives no label" with scenarios {
+  unknown = "tealabel: no sheet defines \"Mint\"\n"
+  expect_run([], "Mint pantry.tea", CommandResult { exit_code: 1, stderr: unknown })
+  missing = "tealabel: \"x\": no such file or folder\n"
+  expect_run([], "Ginger pantry.tea x", CommandResult { exit_code: 2, stderr: missing })
+  no_sign = "tealabel: expected a cutoff {numbers.percent_hint}\n"
+  expect_run([], "Ginger pantry.tea --cutoff 0.02", CommandResult { exit_code: 2, stderr: no_sign })
   with_tool(() => {
-    expect run_command("Mint pantry.tea")
-      == CommandResult { exit_code: 1, stderr: "tealabel: no sheet defines \"Mint\"\n" }
-    expect run_command("Ginger pantry.tea x")
-      == CommandResult { exit_code: 2, stderr: "tealabel: \"x\": no such file or folder\n" }
-    expect run_command("Ginger pantry.tea --cutoff 0.02") == CommandResult {
-      exit_code: 2,
-      stderr: "tealabel: expected a cutoff {numbers.percent_hint}\n",
-    }
-
     no_sheets = run_command("Ginger")
     expect no_sheets.exit_code == 2 and no_sheets.stdout == ""
   })

@@ -54,6 +54,19 @@ test "of several mistakes, the kind decides which is reported, and then the line
   expect_run([text], "A a.tea", CommandResult { exit_code: 1, stderr })
 }
 
+test "a name that's defined again comes before an earlier sheet's unknown name" with scenarios {
+  gift = "blend Gift\n  1 g Gnger\ningredient Black tea\n"
+  stock = "# New stock\ningredient BLACK  TEA\n"
+  stderr = "b.tea:2: \"BLACK TEA\" is already defined at a.tea:3\n"
+  expect_run([gift, stock], "Gift a.tea b.tea", CommandResult { exit_code: 1, stderr })
+}
+
+test "a circle through a dried line stops a batch sheet, even in an unused blend" with scenarios {
+  solera = "blend Solera\n  9 g Tea\n  dried 1 g solera\n"
+  expected = CommandResult { exit_code: 1, stderr: "b.tea:3: circular recipe: Solera -> Solera\n" }
+  expect_run(["ingredient Tea\n", solera], "Tea a.tea b.tea --batch 1kg", expected)
+}
+
 test "a sheet can't be given twice" with scenarios {
   stderr = "pantry.tea:3: \"Black tea\" is already defined at pantry.tea:3\n"
   expect_run([], "Ginger pantry.tea pantry.tea", CommandResult { exit_code: 1, stderr })
@@ -149,6 +162,7 @@ test "a comma in any script's brackets or number gets an error too" with scenari
     ("allergens tree nuts ［almond, pecan］, milk, soy", "2: {brackets}"),
     ("allergens tree nuts 【almond", "2: {brackets}"),
     ("allergens tree nuts [a) almond, b) pecan], milk", "2: {brackets}"),
+    ("allergens nuts 「almond」\n  allergens nuts 「almond, pecan」", "3: {brackets}"),
     ("loss 70%\n  allergens sulphites ０,５ mg", "3: {digits}"),
   )
   expected = CommandResult { exit_code: 1, stderr: "a.tea:{error}\n" }

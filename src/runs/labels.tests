@@ -215,3 +215,124 @@ test "a pasted joiner doesn't get an allergen printed twice" with scenarios {
     """
   expect_run([fudge], "Fudge a.tea", CommandResult { stdout })
 }
+
+test "two lots reach the cutoff together, across sheets and branches" with scenarios {
+  chai = "blend Chai\n  98 g Tea\n  1 g Lot 2\n  4 g Spice\nblend Spice\n  1 kg Lot 1\n"
+  lots = """
+    ingredient Tea
+    ingredient Lot 1
+      label Ginger
+      loss 75%
+    ingredient Lot 2
+      label GINGER
+      allergens sulphites
+    """
+  stdout = """
+    Chai
+
+    Ingredients, by dried weight:
+      Tea     98.0%
+      Ginger   2.0%
+
+    Allergens: SULPHITES
+
+    """
+  expect_run([chai, lots], "Chai a.tea b.tea --cutoff 2%", CommandResult { stdout })
+}
+
+test "a trace is listed and what dries away isn't, on a sheet from Windows" with scenarios {
+  gold = """
+    \u{feff}ingredient Tea
+    ingredient Rose
+    ingredient Saffron
+    ingredient Rum
+      loss 100%
+      allergens sulphites
+    blend Gold
+      1998.5 g Tea
+      1.000 g Rose
+      500 mg Saffron
+      1 kg Rum
+
+    """
+  stdout = """
+    Gold
+
+    Ingredients, by dried weight:
+      Tea      99.9%
+      Rose      0.1%
+      Saffron  <0.1%
+
+    Allergens: SULPHITES
+
+    """
+  expect_run([gold.replace("\n", "\r\n")], "Gold a.tea", CommandResult { stdout })
+}
+
+test "the note gives the cutoff without trailing zeros" with scenarios {
+  duo = """
+    ingredient Tea
+    ingredient Almond
+      allergens tree nuts
+    blend Duo
+      1 g Tea
+      1 g Almond
+    """
+  stdout = """
+    Duo
+
+    Ingredients, by dried weight:
+    Ingredients below 50.5% are not listed.
+
+    Allergens: TREE NUTS
+
+    """
+  expect_run([duo], "Duo a.tea -c 50.50%", CommandResult { stdout })
+}
+
+test "names that only look alike are different rows" with scenarios {
+  garden = """
+    ingredient A
+      label Lady's mantle
+    ingredient B
+      label Lady’s mantle
+    ingredient İncir
+    ingredient incir
+    blend Garden
+      4 g A
+      3 g B
+      2 g İncir
+      1 g incir
+    """
+  stdout = """
+    Garden
+
+    Ingredients, by dried weight:
+      Lady's mantle  40.0%
+      Lady’s mantle  30.0%
+      İncir          20.0%
+      incir          10.0%
+
+    Allergens: none declared
+
+    """
+  expect_run([garden], "Garden a.tea", CommandResult { stdout })
+}
+
+test "other qualifiers, other commas and quotation marks are ordinary text" with scenarios {
+  cocoa = """
+    ingredient Cocoa
+      allergens sans gluten, *may contain peanuts
+      allergens 牛奶，大豆, nuts "almond, hazel"
+    """
+  stdout = """
+    Cocoa
+
+    Ingredients, by dried weight:
+      Cocoa  100.0%
+
+    Allergens: *MAY CONTAIN PEANUTS, HAZEL", NUTS "ALMOND, SANS GLUTEN, 牛奶，大豆
+
+    """
+  expect_run([cocoa], "Cocoa a.tea", CommandResult { stdout })
+}

@@ -22,7 +22,8 @@ spec fn exact_weight(book: Book, root: Int, nanograms: Int, item: Int, is_dried:
   weighed_out(book, root, item, is_dried) * nanograms * hundred_percent
 }
 
-// The exact weights dry to just the batch that was asked for.
+// The exact weights dry to just the batch that was asked for. Nothing calls this, but keep it: it's
+// the proof behind rule 6 in NOTES.md, since `make` claims that its rows round these weights up.
 pub proof fn dries_to_target(book: Book, root: Int, nanograms: Int) {
   spec items = range_list(0, book.items.size)
   claim items.sum(

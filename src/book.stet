@@ -75,9 +75,7 @@ pub spec fn is_linked_from(items: [Item], definitions: [Definition]) -> Bool {
     and (every item in items {
       any definition in definitions { is_made_from(item, definition, items) }
     })
-    and every a in 0..items.size {
-      every b in 0..items.size { a == b or not is_same_name(items[a].name, items[b].name) }
-    }
+    and has_no_name_twice(items)
 }
 
 pub fn link(definitions: [Definition]) -> Book {

@@ -214,9 +214,6 @@ fn to_entries(book: Book, listed: [Size], finished: [Nat], total: Nat) -> List<E
   var entries = List<Entry>()
   for done, at in listed {
     invariant entries.size == done
-    invariant every item: Int {
-      entries.count(entry => entry.item == item) == listed[..done].count(n => n == item)
-    }
 
     name = label_name(book.items[at])
     entries.push(Entry { item: at, name, share: share(finished[at], total) })

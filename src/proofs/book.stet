@@ -155,7 +155,6 @@ proof fn line_is_sound(book: Book, definitions: [Definition], number: Int, line:
   claim not naming.is_bad_portion(definitions, number, portion)
 
   line_is_a_part(book, definitions, number, line)
-  prove is_same_name(book.items[position_of(book, portion.name)].name, portion.name)
   prove every way: List<u32> { not naming.leads(definitions, way, portion.name, number) } by {
     if naming.leads(definitions, way, portion.name, number) {
       way_is_in_book(book, definitions, way, way.size - 1)

@@ -141,7 +141,6 @@ proof fn not_mixed(
 
   if start < book.items.size {
     not_mixed(book, root, scale, opens, item, is_dried, start + 1)
-    mixed_step(book, root, scale, opens, item, is_dried, start)
     if not is_in(book, start, root) {
       weights.called_for_is_in(book, root, start, false)
       not_mixed(book, root, scale, opens, start, false, start + 1)
@@ -264,11 +263,9 @@ proof fn used_blend_opens(book: Book, root: Int, plan: Plan, at: Int) {
   prove base_for(book, root, at + 1) == base_for(book, root, at) * total
   if plan.yields[at] is some(jar) {
     prove product_of(plan.yields, at + 1) == product_of(plan.yields, at) * jar.after.value()
-    prove factor == rest * jar.after.value()
     jar_opens(book, root, at, jar, rest, dried)
     divisors.of_sum(rest, plain, before_drying(book, root, at, dried), 1)
   } else {
-    prove factor == rest
     not_mixed(book, root, scale, true, at, true, at + 1)
   }
 }

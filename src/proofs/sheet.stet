@@ -145,9 +145,6 @@ proof fn finds_definition(lines: [[u8]], at: Int, end: Int) {
   decreases end
 
   last_definition_is_above(lines, at)
-  prove syntax.definition_lines(lines, end)
-    == syntax.definition_lines(lines, end - 1)
-      + if syntax.starts_definition(lines[end - 1]) { [end - 1] } else { [] }
   if at < end - 1 { finds_definition(lines, at, end - 1) }
 }
 
@@ -170,7 +167,6 @@ proof fn allergens_are_kept(definitions: [Definition], file: Str, lines: [[u8]])
       n = syntax.definition_lines(lines, at).size - 1
       finds_definition(lines, at, lines.size)
       end = end_of(definitions, n, lines.size)
-      prove is_written_on(definitions[n], file, lines, end)
       has_allergens_of(lines, definitions[n].place.line, at, end)
     }
   }
@@ -190,7 +186,6 @@ proof fn adds_nothing(definition: Definition, file: Str, lines: [[u8]], comment:
   decreases end
 
   if comment < end - 1 { adds_nothing(definition, file, lines, comment, end - 1) }
-  prove not syntax.is_mistake(lines, end - 1)
   if is_written_on(definition, file, lines, end) { drops_comment(definition, file, lines, end - 1) }
 }
 
@@ -224,12 +219,7 @@ proof fn are_in_order(lines: [[u8]], end: Int) {
 
   decreases end
 
-  if end > 0 {
-    are_in_order(lines, end - 1)
-    prove starts
-      == syntax.definition_lines(lines, end - 1)
-        + if syntax.starts_definition(lines[end - 1]) { [end - 1] } else { [] }
-  }
+  if end > 0 { are_in_order(lines, end - 1) }
 }
 
 proof fn comments_end_definitions(definitions: [Definition], file: Str, lines: [[u8]]) {

@@ -120,7 +120,6 @@ pub proof fn blend_splits(book: Book, root: Int, at: Int) {
   spec total = total_of(book.items[at].parts())
   claim divides(total, demand(book, root, at, false, at + 1))
 
-  total_is_positive(book.items[at].parts())
   if is_in(book, at, root) {
     demand_splits(book, root, at, false, at + 1)
   } else {

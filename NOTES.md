@@ -3,9 +3,9 @@
 ## Rules that must always hold
 1. Every allergen in my blend is declared once, whole and with its amount unchanged, however deep its
    ingredient is nested and however little of it there is, and no other allergen is. That goes for the
-   label and the batch sheet, even from inside a dried mix. Nothing visible in an allergen is lost,
+   label and the batch sheet, even from inside a jar. Nothing visible in an allergen is lost,
    added or moved.
-2. The order and the percentages come from dried weights, and each ingredient's loss is taken off
+2. The order and the percentages come from finished weights, and each ingredient's loss is taken off
    exactly once. A dried line keeps all its weight, however deep it's nested.
 3. An ingredient that comes in by several branches is on the label once, with all of its weight,
    whichever way it was weighed. No weight is lost or counted twice on the way down. On a label,
